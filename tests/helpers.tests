@@ -1,0 +1,40 @@
+// The tests write samples as whole numbers, which are easy to read and add up exactly.
+
+import looper { Looper, Settings }
+
+// Has room for eight chunks of four samples.
+pub const small = Settings { memory: 32, chunk_size: 4 }
+
+// Processes one block, and returns what the player hears.
+pub fn play(edit looper: Looper, input: [Int]) -> List<Int> {
+  var output = List.filled(input.size, F32(-1))
+  expect looper.process(floats(input), edit output) == :ok
+  whole_numbers(output)
+}
+
+// Processes one block of silence.
+pub fn listen(edit looper: Looper, size: Size) -> List<Int> {
+  play(edit looper, List.filled(size, 0))
+}
+
+// Returns a looper that's playing the phrase, from its start.
+pub fn looping(phrase: [Int], settings: Settings = small) -> Looper {
+  var looper = Looper(settings)
+  looper.press()
+  _ = play(edit looper, phrase)
+  looper.press()
+  looper
+}
+
+pub fn contents(looper: Looper) -> List<Int> {
+  var output = List.filled(looper.length(), F32(-1))
+  looper.copy_to(edit output)
+  whole_numbers(output)
+}
+
+pub fn count_to(last: Size) -> List<Int> { List.filled_by(last, i => i + 1) }
+pub fn floats(samples: [Int]) -> List<F32> { samples.map(sample => F32(sample)) }
+
+pub fn whole_numbers(samples: [F32]) -> List<Int> {
+  samples.map(sample => sample.to_int() else panic("a test's samples are finite"))
+}
