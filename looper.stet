@@ -6,30 +6,33 @@
 
 pub module
 
-import ./core/tape { Tape }
+import ./core/tape { Tape, links_per_chunk }
 
 // Links and chunks have 32-bit numbers, and there are several links for each chunk.
-const max_chunks = 1 << 29
+const max_chunks = (1 << 32) / links_per_chunk
 
 pub data Settings {
-  // The room for sound, which is also the longest that the loop can be. It's rounded up to whole
-  // chunks.
+  // The room for sound, which is also the longest that the loop can be. What the loop doesn't use
+  // holds undo steps. It's rounded up to whole chunks.
   memory: Size,
   chunk_size: Size = 1024,
-} where chunk_size >= 1, 1 <= memory <= max_chunks * chunk_size
+  max_undo_steps: Size = 64,
+} where chunk_size >= 1, 1 <= memory <= max_chunks * chunk_size, max_undo_steps >= 1
 
 pub type Mode =
   | empty
   | recording  // the first take, whose length becomes the loop's
   | playing
+  | overdubbing  // playing, and recording a layer
 
 // Why a call changed nothing.
-pub type Refusal = take_is_empty
+pub type Refusal = take_is_empty | nothing_to_undo
 
 Refusal is Shown {
   fn text(self) -> Text {
     match self {
       :take_is_empty => "the loop would have no samples"
+      :nothing_to_undo => "there's no step left to undo"
     }
   }
 }
@@ -43,7 +46,8 @@ pub unique type Looper { pub readonly settings: Settings, pub readonly mode: Mod
 // Sets aside all the memory that the looper will ever use.
 pub fn Looper.new(settings: Settings) -> Looper {
   chunks = settings.memory.ceil_div(settings.chunk_size)
-  Looper { settings, mode: :empty, tape: Tape.new(chunks, settings.chunk_size) }
+  tape = Tape.new(chunks, settings.chunk_size, settings.max_undo_steps)
+  Looper { settings, mode: :empty, tape }
 }
 
 // Takes a block of input, of any size, and fills `output` with the loop. The input isn't passed
@@ -57,6 +61,7 @@ pub fn Looper.process(edit self, input: [F32], edit output: [F32]) -> Outcome {
     :empty => output.fill(0.0)
     :recording => return @record(input, edit output)
     :playing => @tape.play(edit output)
+    :overdubbing => @tape.overdub(input, edit output)
   }
 
   :ok
@@ -75,6 +80,7 @@ fn Looper.record(edit self, input: [F32], edit output: [F32]) -> Outcome {
 }
 
 // The foot pedal. The first press begins the first take, and the second closes it into a loop.
+// After that, presses begin and end layers in turn.
 pub fn Looper.press(edit self) fails Refusal {
   claim never allocates
   claim never frees
@@ -86,11 +92,26 @@ pub fn Looper.press(edit self) fails Refusal {
       @tape.close()
       @mode = :playing
     }
-    :playing => {}
+    :playing => {
+      @tape.begin_layer()
+      @mode = :overdubbing
+    }
+    :overdubbing => @mode = :playing
   }
 }
 
-// Erases the loop.
+// Takes back the newest layer, even one that's still being recorded. The loop plays on from the
+// same place.
+pub fn Looper.undo(edit self) fails Refusal {
+  claim never allocates
+  claim never frees
+
+  if @undo_steps() == 0 { fail :nothing_to_undo }
+  @tape.undo()
+  @mode = :playing
+}
+
+// Erases the loop and its undo steps.
 pub fn Looper.clear(edit self) {
   claim never allocates
   claim never frees
@@ -105,7 +126,10 @@ pub fn Looper.length(self) -> Size { @tape.length() }
 // Where in the loop the next block begins. It's 0 until there's a loop.
 pub fn Looper.position(self) -> Size { @tape.position() }
 
-// How many chunks hold sound.
+// How many times `undo` would succeed.
+pub fn Looper.undo_steps(self) -> Size { @tape.undo_steps() }
+
+// How many chunks hold sound, for the loop or for an undo step.
 pub fn Looper.used_chunks(self) -> Size { @tape.used_chunks() }
 
 // Copies the whole loop out, as for saving it. This is the one call whose work grows with the loop.

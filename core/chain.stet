@@ -1,9 +1,20 @@
 // The circular chain. Each link stands for one chunk's length of the first phrase, and says which
 // chunk is heard there.
+//
+// A layer never changes the links that it passes. It swaps each for a copy, and the originals stay
+// joined to each other as an arc. Undo puts that arc back by joining its two ends to the chain.
 
 import ./pool { Id }
 
-data Link { previous: Id = 0, next: Id = 0, chunk: Id = 0 }
+data Link {
+  previous: Id = 0,
+  next: Id = 0,
+  original: Id = 0,  // the link that this one is a copy of, if it's a copy
+  chunk: Id = 0,
+}
+
+// A run of links, which may be the whole circle.
+pub data Arc { first: Id, last: Id }
 
 pub type Chain { links: List<Link> }
 
@@ -11,7 +22,9 @@ pub fn Chain.new(size: Size) -> Chain { Chain { links: List.filled(size, Link {}
 
 pub fn Chain.next(self, link: Id) -> Id { @links[link].next }
 pub fn Chain.previous(self, link: Id) -> Id { @links[link].previous }
+pub fn Chain.original(self, link: Id) -> Id { @links[link].original }
 pub fn Chain.chunk(self, link: Id) -> Id { @links[link].chunk }
+pub fn Chain.set_chunk(edit self, link: Id, chunk: Id) { @links[link].chunk = chunk }
 
 // Puts a new link after another, or if there's none, makes it a circle by itself.
 pub fn Chain.insert(edit self, link: Id, after: Id?, chunk: Id) {
@@ -19,6 +32,26 @@ pub fn Chain.insert(edit self, link: Id, after: Id?, chunk: Id) {
   previous = after else return
   @join(link, @next(previous))
   @join(previous, link)
+}
+
+// Puts a copy of `original` in its place. `is_copy` says which links the same layer has put in.
+pub fn Chain.replace(edit self, original: Id, link: Id, is_copy: fn(Id) -> Bool) {
+  previous = @previous(original)
+  next = @next(original)
+  @links[link] = Link { previous: link, next: link, original, chunk: @chunk(original) }
+  if next == original { return }
+  @join(previous, link)
+  @join(link, next)
+
+  // The original goes back to the neighbors that it had before the layer.
+  if is_copy(previous) { @links[original].previous = @original(previous) }
+  if is_copy(next) { @links[original].next = @original(next) }
+}
+
+// Puts an arc of originals back in the place of their copies.
+pub fn Chain.restore(edit self, arc: Arc) {
+  @join(@previous(arc.first), arc.first)
+  @join(arc.last, @next(arc.last))
 }
 
 fn Chain.join(edit self, first: Id, second: Id) {

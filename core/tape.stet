@@ -1,7 +1,17 @@
-// The loop's samples, and the playhead that goes around them.
+// The loop's samples, its undo steps, and the playhead that goes around it.
+//
+// A layer copies a chunk the first time that it adds sound to it, and retires the old one. That's
+// kept until the layer's undo step is dropped. A chunk that can be heard is never retired, so
+// dropping a step can't change the sound.
 
-import ./chain { Chain }
+import ./chain { Arc, Chain }
+import ./history { History, Marks, Step }
+import ./mix
 import ./pool { Id, Pool }
+
+// A layer copies the links that it passes even where it's silent, so it can use more links than
+// chunks. They're small, so there are more of them.
+pub const links_per_chunk = 4
 
 pub type Tape {
   chunk_size: Size,
@@ -9,6 +19,10 @@ pub type Tape {
   chunk_pool: Pool,
   link_pool: Pool,
   chain: Chain,
+  history: History,
+  // What was acquired after these marks belongs to the layer that's being recorded, which may
+  // change it in place. They outlast the layer's undo step if that's dropped.
+  layer: Marks = Marks {},
   // The length of the first take.
   phrase: Size = 0,
   head: Head = Head {},
@@ -17,27 +31,35 @@ pub type Tape {
 // A place in the loop. `in_phrase` and `in_chunk` count samples from the start of each.
 data Head { link: Id = 0, in_phrase: Size = 0, in_chunk: Size = 0 }
 
-pub fn Tape.new(chunks: Size, chunk_size: Size) -> Tape {
+pub fn Tape.new(chunks: Size, chunk_size: Size, max_undo_steps: Size) -> Tape {
+  // The loop never fills the one spare chunk, so with no undo steps there's always room for a copy.
+  with_spare = chunks + 1
   Tape {
     chunk_size,
-    samples: List.filled(chunks * chunk_size, F32(0)),
-    chunk_pool: Pool.new(chunks),
-    link_pool: Pool.new(chunks),
-    chain: Chain.new(chunks),
+    samples: List.filled(with_spare * chunk_size, F32(0)),
+    chunk_pool: Pool.new(with_spare),
+    link_pool: Pool.new(chunks * links_per_chunk),
+    chain: Chain.new(chunks * links_per_chunk),
+    history: History.new(max_undo_steps),
   }
 }
 
 pub fn Tape.clear(edit self) {
   @chunk_pool.clear()
   @link_pool.clear()
+  @history.clear()
   @phrase = 0
   @head = Head {}
 }
 
 pub fn Tape.length(self) -> Size { @phrase }
 pub fn Tape.position(self) -> Size { @head.in_phrase }
-pub fn Tape.max_length(self) -> Size { @chunk_pool.size * @chunk_size }
-pub fn Tape.used_chunks(self) -> Size { @chunk_pool.size - @chunk_pool.free_count(@chunk_pool.now) }
+pub fn Tape.max_length(self) -> Size { (@chunk_pool.size - 1) * @chunk_size }
+pub fn Tape.undo_steps(self) -> Size { @history.size }
+
+pub fn Tape.used_chunks(self) -> Size {
+  @chunk_pool.size - @chunk_pool.free_count(@oldest_marks().chunks)
+}
 
 // Adds to the first take. Until that's closed, the head stays on its last link.
 pub fn Tape.append(edit self, input: [F32]) {
@@ -48,7 +70,7 @@ pub fn Tape.append(edit self, input: [F32]) {
     in_chunk = @phrase % @chunk_size
     if in_chunk == 0 { @add_link() }
     size = min(input.size - done, @chunk_size - in_chunk)
-    at = @start_of(@chain.chunk(@head.link)) + in_chunk
+    at = @start_of(@chunk_at(@head)) + in_chunk
     @samples[at..at + size].copy_from(input[done..done + size])
     @phrase += size
     done += size
@@ -56,8 +78,8 @@ pub fn Tape.append(edit self, input: [F32]) {
 }
 
 fn Tape.add_link(edit self) {
-  link = @link_pool.acquire(@link_pool.now) else panic("the take fits in memory")
-  chunk = @chunk_pool.acquire(@chunk_pool.now) else panic("the take fits in memory")
+  link = @acquire_link()
+  chunk = @acquire_chunk()
   @chain.insert(link, if @phrase == 0 { none } else { @head.link }, chunk)
   @head.link = link
 }
@@ -79,6 +101,92 @@ pub fn Tape.play(edit self, edit output: [F32]) {
   }
 }
 
+// Begins a layer at the head. Until the layer ends, only `overdub` may move the head, since the
+// links that it replaces have to form one arc.
+pub fn Tape.begin_layer(edit self) {
+  @layer = @marks()
+  @history.push(Step { before: @layer })
+}
+
+// Plays the loop, and then adds the input to what was played.
+pub fn Tape.overdub(edit self, input: [F32], edit output: [F32]) {
+  require output.size == input.size
+
+  var done = 0
+  while done < input.size {
+    size = min(input.size - done, @left_in_chunk(@head))
+    output[done..done + size].copy_from(@sound_at(@head, size))
+    @add_in_chunk(input[done..done + size])
+    done += size
+  }
+}
+
+// Adds input that fits in the head's chunk, and moves the head past it.
+fn Tape.add_in_chunk(edit self, input: [F32]) {
+  if not @link_pool.is_newer(@head.link, @layer.links) { @copy_link() }
+  if not mix.is_silent(input) {
+    if not @chunk_pool.is_newer(@chunk_at(@head), @layer.chunks) { @copy_chunk() }
+    at = @sample_at(@head)
+    mix.add(edit @samples[at..at + input.size], input)
+  }
+
+  @head = @moved_on(@head, input.size)
+}
+
+fn Tape.copy_link(edit self) {
+  original = @head.link
+  link = @acquire_link()
+  @chain.replace(original, link, other => @link_pool.is_newer(other, @layer.links))
+  @link_pool.retire(original)
+  @head.link = link
+
+  // The layer's own step is the last to be dropped, so any step that's newest is the layer's.
+  if edit @history.newest() is some(step) {
+    step.replaced = Arc { first: step.replaced?.first else original, last: original }
+  }
+}
+
+fn Tape.copy_chunk(edit self) {
+  original = @chunk_at(@head)
+  chunk = @acquire_chunk()
+  size = @head.in_chunk + @left_in_chunk(@head)
+  @samples.copy_items(@start_of(original), @start_of(chunk), size)
+  @chain.set_chunk(@head.link, chunk)
+  @chunk_pool.retire(original)
+}
+
+// Takes back the newest step, and leaves the head at the same place in the music.
+pub fn Tape.undo(edit self) {
+  require @undo_steps() > 0
+
+  step = @history.pop() else panic("there's a step to undo")
+  if @link_pool.is_newer(@head.link, step.before.links) { @head.link = @chain.original(@head.link) }
+  if step.replaced is some(arc) { @chain.restore(arc) }
+  @link_pool.rewind(step.before.links)
+  @chunk_pool.rewind(step.before.chunks)
+}
+
+// Drops as few of the oldest undo steps as will free a chunk.
+fn Tape.acquire_chunk(edit self) -> Id {
+  loop {
+    if @chunk_pool.acquire(@oldest_marks().chunks) is some(chunk) { return chunk }
+    @history.drop_oldest()
+  }
+}
+
+// Drops as few of the oldest undo steps as will free a link.
+fn Tape.acquire_link(edit self) -> Id {
+  loop {
+    if @link_pool.acquire(@oldest_marks().links) is some(link) { return link }
+    @history.drop_oldest()
+  }
+}
+
+fn Tape.marks(self) -> Marks { Marks { chunks: @chunk_pool.now, links: @link_pool.now } }
+
+// The earliest state that undo can go back to.
+fn Tape.oldest_marks(self) -> Marks { @history.oldest()?.before else @marks() }
+
 // Copies the whole loop out, from its start.
 pub fn Tape.copy_to(self, edit output: [F32]) {
   require output.size == @length()
@@ -93,10 +201,9 @@ pub fn Tape.copy_to(self, edit output: [F32]) {
 }
 
 fn Tape.start_of(self, chunk: Id) -> Size { Int(chunk) * @chunk_size }
-
-fn Tape.sound_at(self, head: Head, size: Size) -> [F32] {
-  @samples[@start_of(@chain.chunk(head.link)) + head.in_chunk..][..size]
-}
+fn Tape.chunk_at(self, head: Head) -> Id { @chain.chunk(head.link) }
+fn Tape.sample_at(self, head: Head) -> Size { @start_of(@chunk_at(head)) + head.in_chunk }
+fn Tape.sound_at(self, head: Head, size: Size) -> [F32] { @samples[@sample_at(head)..][..size] }
 
 // The phrase's last chunk usually isn't full.
 fn Tape.left_in_chunk(self, head: Head) -> Size {

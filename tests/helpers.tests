@@ -26,6 +26,13 @@ pub fn looping(phrase: [Int], settings: Settings = small) -> Looper {
   looper
 }
 
+// Records a layer from where the looper is.
+pub fn add_layer(edit looper: Looper, input: [Int]) {
+  looper.press()
+  _ = play(edit looper, input)
+  looper.press()
+}
+
 pub fn contents(looper: Looper) -> List<Int> {
   var output = List.filled(looper.length(), F32(-1))
   looper.copy_to(edit output)
