@@ -11,12 +11,17 @@ import ./core/tape { Tape, links_per_chunk }
 // Links and chunks have 32-bit numbers, and there are several links for each chunk.
 const max_chunks = (1 << 32) / links_per_chunk
 
+// A loop that's doubled more often than this has more chunks than can be numbered.
+pub type Doublings = Int where 0 <= it <= 30
+
 pub data Settings {
   // The room for sound, which is also the longest that the loop can be. What the loop doesn't use
   // holds undo steps. It's rounded up to whole chunks.
   memory: Size,
   chunk_size: Size = 1024,
   max_undo_steps: Size = 64,
+  // Each link has room for a chunk's number on every lap, so one more of these doubles its size.
+  max_doublings: Doublings = 4,
 } where chunk_size >= 1, 1 <= memory <= max_chunks * chunk_size, max_undo_steps >= 1
 
 pub type Mode =
@@ -26,13 +31,16 @@ pub type Mode =
   | overdubbing  // playing, and recording a layer
 
 // Why a call changed nothing.
-pub type Refusal = take_is_empty | nothing_to_undo
+pub type Refusal = take_is_empty | nothing_to_undo | no_loop | too_many_doublings | too_long
 
 Refusal is Shown {
   fn text(self) -> Text {
     match self {
       :take_is_empty => "the loop would have no samples"
       :nothing_to_undo => "there's no step left to undo"
+      :no_loop => "there's no loop yet"
+      :too_many_doublings => "the loop has been doubled as often as max_doublings allows"
+      :too_long => "the doubled loop would be longer than the memory setting"
     }
   }
 }
@@ -46,7 +54,7 @@ pub unique type Looper { pub readonly settings: Settings, pub readonly mode: Mod
 // Sets aside all the memory that the looper will ever use.
 pub fn Looper.new(settings: Settings) -> Looper {
   chunks = settings.memory.ceil_div(settings.chunk_size)
-  tape = Tape.new(chunks, settings.chunk_size, settings.max_undo_steps)
+  tape = Tape.new(chunks, settings.chunk_size, 1 << settings.max_doublings, settings.max_undo_steps)
   Looper { settings, mode: :empty, tape }
 }
 
@@ -100,8 +108,21 @@ pub fn Looper.press(edit self) fails Refusal {
   }
 }
 
-// Takes back the newest layer, even one that's still being recorded. The loop plays on from the
-// same place.
+// Makes the loop twice as long by repeating it, so that later layers can differ between its halves.
+// If a layer is being recorded, the rest of it becomes a new layer.
+pub fn Looper.double(edit self) fails Refusal {
+  claim never allocates
+  claim never frees
+
+  if @mode is :empty | :recording { fail :no_loop }
+  if not @tape.has_laps_to_double() { fail :too_many_doublings }
+  if not @tape.has_room_to_double() { fail :too_long }
+  @tape.double()
+  if @mode is not :playing { @tape.begin_layer() }
+}
+
+// Takes back the newest doubling or layer, even one that's still being recorded. The loop plays on
+// from the same place.
 pub fn Looper.undo(edit self) fails Refusal {
   claim never allocates
   claim never frees

@@ -25,13 +25,15 @@ pub type Tape {
   layer: Marks = Marks {},
   // The length of the first take.
   phrase: Size = 0,
+  // How many times the loop goes around the chain.
+  laps: Size = 1,
   head: Head = Head {},
 }
 
 // A place in the loop. `in_phrase` and `in_chunk` count samples from the start of each.
-data Head { link: Id = 0, in_phrase: Size = 0, in_chunk: Size = 0 }
+data Head { link: Id = 0, lap: Size = 0, in_phrase: Size = 0, in_chunk: Size = 0 }
 
-pub fn Tape.new(chunks: Size, chunk_size: Size, max_undo_steps: Size) -> Tape {
+pub fn Tape.new(chunks: Size, chunk_size: Size, max_laps: Size, max_undo_steps: Size) -> Tape {
   // The loop never fills the one spare chunk, so with no undo steps there's always room for a copy.
   with_spare = chunks + 1
   Tape {
@@ -39,7 +41,7 @@ pub fn Tape.new(chunks: Size, chunk_size: Size, max_undo_steps: Size) -> Tape {
     samples: List.filled(with_spare * chunk_size, F32(0)),
     chunk_pool: Pool.new(with_spare),
     link_pool: Pool.new(chunks * links_per_chunk),
-    chain: Chain.new(chunks * links_per_chunk),
+    chain: Chain.new(chunks * links_per_chunk, max_laps),
     history: History.new(max_undo_steps),
   }
 }
@@ -49,11 +51,12 @@ pub fn Tape.clear(edit self) {
   @link_pool.clear()
   @history.clear()
   @phrase = 0
+  @laps = 1
   @head = Head {}
 }
 
-pub fn Tape.length(self) -> Size { @phrase }
-pub fn Tape.position(self) -> Size { @head.in_phrase }
+pub fn Tape.length(self) -> Size { @phrase * @laps }
+pub fn Tape.position(self) -> Size { @position_of(@head) }
 pub fn Tape.max_length(self) -> Size { (@chunk_pool.size - 1) * @chunk_size }
 pub fn Tape.undo_steps(self) -> Size { @history.size }
 
@@ -105,7 +108,7 @@ pub fn Tape.play(edit self, edit output: [F32]) {
 // links that it replaces have to form one arc.
 pub fn Tape.begin_layer(edit self) {
   @layer = @marks()
-  @history.push(Step { before: @layer })
+  @push_step()
 }
 
 // Plays the loop, and then adds the input to what was played.
@@ -136,7 +139,7 @@ fn Tape.add_in_chunk(edit self, input: [F32]) {
 fn Tape.copy_link(edit self) {
   original = @head.link
   link = @acquire_link()
-  @chain.replace(original, link, other => @link_pool.is_newer(other, @layer.links))
+  @chain.replace(original, link, @laps, other => @link_pool.is_newer(other, @layer.links))
   @link_pool.retire(original)
   @head.link = link
 
@@ -151,9 +154,26 @@ fn Tape.copy_chunk(edit self) {
   chunk = @acquire_chunk()
   size = @head.in_chunk + @left_in_chunk(@head)
   @samples.copy_items(@start_of(original), @start_of(chunk), size)
-  @chain.set_chunk(@head.link, chunk)
-  @chunk_pool.retire(original)
+  @chain.set_chunk(@head.link, @head.lap, chunk)
+  if not @chain.has_chunk(@head.link, original) { @chunk_pool.retire(original) }
 }
+
+pub fn Tape.has_laps_to_double(self) -> Bool { 2 * @laps <= @chain.max_laps }
+
+// The doubled loop has to fit even with no chunk shared, or a layer could find none to copy into.
+pub fn Tape.has_room_to_double(self) -> Bool {
+  2 * @laps * @phrase.round_up(@chunk_size) <= @max_length()
+}
+
+// Makes the loop twice as long, with the head in its first half. This ends any layer.
+pub fn Tape.double(edit self) {
+  require @has_laps_to_double(), @has_room_to_double()
+
+  @push_step()
+  @laps *= 2
+}
+
+fn Tape.push_step(edit self) { @history.push(Step { before: @marks(), laps_before: @laps }) }
 
 // Takes back the newest step, and leaves the head at the same place in the music.
 pub fn Tape.undo(edit self) {
@@ -164,6 +184,8 @@ pub fn Tape.undo(edit self) {
   if step.replaced is some(arc) { @chain.restore(arc) }
   @link_pool.rewind(step.before.links)
   @chunk_pool.rewind(step.before.chunks)
+  @laps = step.laps_before
+  @head.lap %= @laps
 }
 
 // Drops as few of the oldest undo steps as will free a chunk.
@@ -194,14 +216,15 @@ pub fn Tape.copy_to(self, edit output: [F32]) {
   var head = @head, done = 0
   while done < output.size {
     size = min(output.size - done, @left_in_chunk(head))
-    output[head.in_phrase..][..size].copy_from(@sound_at(head, size))
+    output[@position_of(head)..][..size].copy_from(@sound_at(head, size))
     head = @moved_on(head, size)
     done += size
   }
 }
 
 fn Tape.start_of(self, chunk: Id) -> Size { Int(chunk) * @chunk_size }
-fn Tape.chunk_at(self, head: Head) -> Id { @chain.chunk(head.link) }
+fn Tape.chunk_at(self, head: Head) -> Id { @chain.chunk(head.link, head.lap) }
+fn Tape.position_of(self, head: Head) -> Size { head.lap * @phrase + head.in_phrase }
 fn Tape.sample_at(self, head: Head) -> Size { @start_of(@chunk_at(head)) + head.in_chunk }
 fn Tape.sound_at(self, head: Head, size: Size) -> [F32] { @samples[@sample_at(head)..][..size] }
 
@@ -219,5 +242,6 @@ fn Tape.moved_on(self, head: Head, size: Size) -> Head {
   }
 
   link = @chain.next(head.link)
-  if in_phrase < @phrase { Head { link, in_phrase } } else { Head { link } }
+  if in_phrase < @phrase { return Head { link, lap: head.lap, in_phrase } }
+  Head { link, lap: (head.lap + 1) % @laps }
 }
