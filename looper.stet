@@ -6,6 +6,7 @@
 
 pub module
 
+import ./core/recent { Recent }
 import ./core/tape { Tape, links_per_chunk }
 
 // Links and chunks have 32-bit numbers, and there are several links for each chunk.
@@ -18,11 +19,17 @@ pub data Settings {
   // The room for sound, which is also the longest that the loop can be. What the loop doesn't use
   // holds undo steps. It's rounded up to whole chunks.
   memory: Size,
+  // The most that a press can be late by.
+  max_late: Size,
   chunk_size: Size = 1024,
   max_undo_steps: Size = 64,
   // Each link has room for a chunk's number on every lap, so one more of these doubles its size.
   max_doublings: Doublings = 4,
-} where chunk_size >= 1, 1 <= memory <= max_chunks * chunk_size, max_undo_steps >= 1
+}
+  where chunk_size >= 1,
+    1 <= memory <= max_chunks * chunk_size,
+    max_late <= memory,
+    max_undo_steps >= 1
 
 pub type Mode =
   | empty
@@ -31,11 +38,18 @@ pub type Mode =
   | overdubbing  // playing, and recording a layer
 
 // Why a call changed nothing.
-pub type Refusal = take_is_empty | nothing_to_undo | no_loop | too_many_doublings | too_long
+pub type Refusal =
+  | too_late
+  | take_is_empty
+  | nothing_to_undo
+  | no_loop
+  | too_many_doublings
+  | too_long
 
 Refusal is Shown {
   fn text(self) -> Text {
     match self {
+      :too_late => "the press is later than max_late allows"
       :take_is_empty => "the loop would have no samples"
       :nothing_to_undo => "there's no step left to undo"
       :no_loop => "there's no loop yet"
@@ -49,13 +63,18 @@ pub type Outcome =
   | ok
   | take_cut_short  // The first take filled the memory in this block, and has become the loop.
 
-pub unique type Looper { pub readonly settings: Settings, pub readonly mode: Mode, tape: Tape }
+pub unique type Looper {
+  pub readonly settings: Settings,
+  pub readonly mode: Mode,
+  tape: Tape,
+  recent: Recent,
+}
 
 // Sets aside all the memory that the looper will ever use.
 pub fn Looper.new(settings: Settings) -> Looper {
   chunks = settings.memory.ceil_div(settings.chunk_size)
   tape = Tape.new(chunks, settings.chunk_size, 1 << settings.max_doublings, settings.max_undo_steps)
-  Looper { settings, mode: :empty, tape }
+  Looper { settings, mode: :empty, tape, recent: Recent.new(settings.max_late) }
 }
 
 // Takes a block of input, of any size, and fills `output` with the loop. The input isn't passed
@@ -65,6 +84,7 @@ pub fn Looper.process(edit self, input: [F32], edit output: [F32]) -> Outcome {
   claim never allocates
   claim never frees
 
+  @recent.add(input)
   match @mode {
     :empty => output.fill(0.0)
     :recording => return @record(input, edit output)
@@ -89,23 +109,44 @@ fn Looper.record(edit self, input: [F32], edit output: [F32]) -> Outcome {
 
 // The foot pedal. The first press begins the first take, and the second closes it into a loop.
 // After that, presses begin and end layers in turn.
-pub fn Looper.press(edit self) fails Refusal {
+//
+// `late_by` says how long ago the foot came down, as when the pedal's message was delayed or fell
+// inside the last block. A take or a layer then begins back there, with what's been played since,
+// and the first take ends back there. A layer that's ended late keeps all that it has recorded.
+pub fn Looper.press(edit self, late_by: Size = 0) fails Refusal {
   claim never allocates
   claim never frees
 
+  if late_by > @settings.max_late { fail :too_late }
   match @mode {
-    :empty => @mode = :recording
-    :recording => {
-      if @tape.length() == 0 { fail :take_is_empty }
-      @tape.close()
-      @mode = :playing
-    }
-    :playing => {
-      @tape.begin_layer()
-      @mode = :overdubbing
-    }
+    :empty => @begin_take(late_by)
+    :recording => @close_take(late_by)
+    :playing => @begin_layer(late_by)
     :overdubbing => @mode = :playing
   }
+}
+
+fn Looper.begin_take(edit self, late_by: Size) {
+  (older, newer) = @recent.last(late_by)
+  @tape.append(older)
+  @tape.append(newer)
+  @mode = :recording
+}
+
+fn Looper.close_take(edit self, late_by: Size) fails Refusal {
+  if late_by >= @tape.length() { fail :take_is_empty }
+  @tape.close(late_by)
+  @mode = :playing
+}
+
+fn Looper.begin_layer(edit self, late_by: Size) {
+  // Input that's already in the loop mustn't be added again.
+  samples_ago = min(late_by, @tape.unrecorded())
+  (older, newer) = @recent.last(samples_ago)
+  @tape.begin_layer(samples_ago)
+  @tape.catch_up(older)
+  @tape.catch_up(newer)
+  @mode = :overdubbing
 }
 
 // Makes the loop twice as long by repeating it, so that later layers can differ between its halves.

@@ -45,6 +45,8 @@ pub fn Chain.insert(edit self, link: Id, after: Id?, chunk: Id) {
   @join(previous, link)
 }
 
+pub fn Chain.remove(edit self, link: Id) { @join(@previous(link), @next(link)) }
+
 // Puts a copy of `original` in its place, with a chunk for each of the loop's laps. `is_copy` says
 // which links the same layer has put in.
 pub fn Chain.replace(edit self, original: Id, link: Id, laps: Size, is_copy: fn(Id) -> Bool) {

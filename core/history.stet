@@ -9,6 +9,7 @@ pub data Marks { chunks: Mark = Mark {}, links: Mark = Mark {} }
 pub data Step {
   before: Marks = Marks {},
   laps_before: Size = 1,
+  recorded_until_before: Int = 0,
   // The links that a layer has taken out of the chain.
   replaced: Arc? = none,
 }

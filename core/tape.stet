@@ -28,6 +28,10 @@ pub type Tape {
   // How many times the loop goes around the chain.
   laps: Size = 1,
   head: Head = Head {},
+  // The head's time, in samples since the first take ended, and the end of the last input that's in
+  // the loop.
+  time: Int = 0,
+  recorded_until: Int = 0,
 }
 
 // A place in the loop. `in_phrase` and `in_chunk` count samples from the start of each.
@@ -53,6 +57,8 @@ pub fn Tape.clear(edit self) {
   @phrase = 0
   @laps = 1
   @head = Head {}
+  @time = 0
+  @recorded_until = 0
 }
 
 pub fn Tape.length(self) -> Size { @phrase * @laps }
@@ -63,6 +69,9 @@ pub fn Tape.undo_steps(self) -> Size { @history.size }
 pub fn Tape.used_chunks(self) -> Size {
   @chunk_pool.size - @chunk_pool.free_count(@oldest_marks().chunks)
 }
+
+// How much of the latest input isn't in the loop.
+pub fn Tape.unrecorded(self) -> Size { @time - @recorded_until }
 
 // Adds to the first take. Until that's closed, the head stays on its last link.
 pub fn Tape.append(edit self, input: [F32]) {
@@ -87,11 +96,29 @@ fn Tape.add_link(edit self) {
   @head.link = link
 }
 
-// Ends the first take, and puts the head at the loop's start.
-pub fn Tape.close(edit self) {
-  require @phrase > 0
+// Ends the first take as of `late_by` samples ago, and puts the head where it would be by now.
+pub fn Tape.close(edit self, late_by: Size = 0) {
+  require late_by < @phrase
 
+  links = @phrase.ceil_div(@chunk_size)
+  @phrase -= late_by
+  for _ in @phrase.ceil_div(@chunk_size)..links { @remove_link() }
   @head = Head { link: @chain.next(@head.link) }
+
+  var left = late_by
+  while left > 0 {
+    size = min(left, @left_in_chunk(@head))
+    @advance(size)
+    left -= size
+  }
+}
+
+fn Tape.remove_link(edit self) {
+  link = @head.link
+  @chunk_pool.retire(@chunk_at(@head))
+  @link_pool.retire(link)
+  @head.link = @chain.previous(link)
+  @chain.remove(link)
 }
 
 pub fn Tape.play(edit self, edit output: [F32]) {
@@ -99,16 +126,29 @@ pub fn Tape.play(edit self, edit output: [F32]) {
   while done < output.size {
     size = min(output.size - done, @left_in_chunk(@head))
     output[done..done + size].copy_from(@sound_at(@head, size))
-    @head = @moved_on(@head, size)
+    @advance(size)
     done += size
   }
 }
 
-// Begins a layer at the head. Until the layer ends, only `overdub` may move the head, since the
-// links that it replaces have to form one arc.
-pub fn Tape.begin_layer(edit self) {
+// Begins a layer, with the head moved back by `samples_ago`. Until the layer ends, only `catch_up`
+// and `overdub` may move the head, since the links that it replaces have to form one arc.
+pub fn Tape.begin_layer(edit self, samples_ago: Size = 0) {
+  require samples_ago <= @unrecorded()
+
   @layer = @marks()
   @push_step()
+  @move_back(samples_ago)
+}
+
+// Adds input from before the press that began the layer.
+pub fn Tape.catch_up(edit self, input: [F32]) {
+  var done = 0
+  while done < input.size {
+    size = min(input.size - done, @left_in_chunk(@head))
+    @add_in_chunk(input[done..done + size])
+    done += size
+  }
 }
 
 // Plays the loop, and then adds the input to what was played.
@@ -133,7 +173,8 @@ fn Tape.add_in_chunk(edit self, input: [F32]) {
     mix.add(edit @samples[at..at + input.size], input)
   }
 
-  @head = @moved_on(@head, input.size)
+  @advance(input.size)
+  @recorded_until = @time
 }
 
 fn Tape.copy_link(edit self) {
@@ -173,7 +214,13 @@ pub fn Tape.double(edit self) {
   @laps *= 2
 }
 
-fn Tape.push_step(edit self) { @history.push(Step { before: @marks(), laps_before: @laps }) }
+fn Tape.push_step(edit self) {
+  @history.push(Step {
+    before: @marks(),
+    laps_before: @laps,
+    recorded_until_before: @recorded_until,
+  })
+}
 
 // Takes back the newest step, and leaves the head at the same place in the music.
 pub fn Tape.undo(edit self) {
@@ -186,6 +233,7 @@ pub fn Tape.undo(edit self) {
   @chunk_pool.rewind(step.before.chunks)
   @laps = step.laps_before
   @head.lap %= @laps
+  @recorded_until = step.recorded_until_before
 }
 
 // Drops as few of the oldest undo steps as will free a chunk.
@@ -231,6 +279,30 @@ fn Tape.sound_at(self, head: Head, size: Size) -> [F32] { @samples[@sample_at(he
 // The phrase's last chunk usually isn't full.
 fn Tape.left_in_chunk(self, head: Head) -> Size {
   min(@chunk_size - head.in_chunk, @phrase - head.in_phrase)
+}
+
+fn Tape.advance(edit self, size: Size) {
+  @head = @moved_on(@head, size)
+  @time += size
+}
+
+fn Tape.move_back(edit self, size: Size) {
+  var left = size
+  while left > @head.in_chunk {
+    left -= @head.in_chunk + 1
+    @head = @end_of_previous_chunk(@head)
+  }
+
+  @head.in_chunk -= left
+  @head.in_phrase -= left
+  @time -= size
+}
+
+fn Tape.end_of_previous_chunk(self, head: Head) -> Head {
+  position = (@position_of(head) - head.in_chunk - 1).floor_mod(@length())
+  in_phrase = position % @phrase
+  link = @chain.previous(head.link)
+  Head { link, lap: position / @phrase, in_phrase, in_chunk: in_phrase % @chunk_size }
 }
 
 fn Tape.moved_on(self, head: Head, size: Size) -> Head {

@@ -1,0 +1,23 @@
+// The last moments of the input, which a late press reaches back into.
+
+// A ring, which begins as silence. `next` is where the next sample goes, over the oldest.
+pub type Recent { samples: List<F32>, next: Size = 0 } where next < samples.size
+
+// Keeps at least `size` samples.
+pub fn Recent.new(size: Size) -> Recent { Recent { samples: List.filled(max(size, 1), F32(0)) } }
+
+pub fn Recent.add(edit self, input: [F32]) {
+  kept = input.last_items(@samples.size)
+  before_end = min(kept.size, @samples.size - @next)
+  @samples[@next..][..before_end].copy_from(kept[..before_end])
+  @samples[..kept.size - before_end].copy_from(kept[before_end..])
+  @next = (@next + kept.size) % @samples.size
+}
+
+// Returns the newest samples in the order that they were played, as two runs.
+pub fn Recent.last(self, size: Size) -> ([F32], [F32]) {
+  require size <= @samples.size
+
+  newer = min(size, @next)
+  (@samples.last_items(size - newer), @samples[@next - newer..@next])
+}
