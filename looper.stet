@@ -7,6 +7,7 @@
 pub module
 
 import ./core/recent { Recent }
+import ./core/snap
 import ./core/tape { Tape, links_per_chunk }
 
 // Links and chunks have 32-bit numbers, and there are several links for each chunk.
@@ -21,6 +22,8 @@ pub data Settings {
   memory: Size,
   // The most that a press can be late by.
   max_late: Size,
+  // How near the loop's start a press has to be to snap to it.
+  snap_window: Size,
   chunk_size: Size = 1024,
   max_undo_steps: Size = 64,
   // Each link has room for a chunk's number on every lap, so one more of these doubles its size.
@@ -36,6 +39,7 @@ pub type Mode =
   | recording  // the first take, whose length becomes the loop's
   | playing
   | overdubbing  // playing, and recording a layer
+  | finishing    // overdubbing until the loop's start, which the layer's end has snapped to
 
 // Why a call changed nothing.
 pub type Refusal =
@@ -74,7 +78,12 @@ pub unique type Looper {
 pub fn Looper.new(settings: Settings) -> Looper {
   chunks = settings.memory.ceil_div(settings.chunk_size)
   tape = Tape.new(chunks, settings.chunk_size, 1 << settings.max_doublings, settings.max_undo_steps)
-  Looper { settings, mode: :empty, tape, recent: Recent.new(settings.max_late) }
+  Looper {
+    settings,
+    mode: :empty,
+    tape,
+    recent: Recent.new(settings.max_late + settings.snap_window),
+  }
 }
 
 // Takes a block of input, of any size, and fills `output` with the loop. The input isn't passed
@@ -90,6 +99,7 @@ pub fn Looper.process(edit self, input: [F32], edit output: [F32]) -> Outcome {
     :recording => return @record(input, edit output)
     :playing => @tape.play(edit output)
     :overdubbing => @tape.overdub(input, edit output)
+    :finishing => @finish_layer(input, edit output)
   }
 
   :ok
@@ -107,12 +117,23 @@ fn Looper.record(edit self, input: [F32], edit output: [F32]) -> Outcome {
   :take_cut_short
 }
 
+fn Looper.finish_layer(edit self, input: [F32], edit output: [F32]) {
+  until_start = @length() - @position()
+  size = min(input.size, until_start)
+  @tape.overdub(input[..size], edit output[..size])
+  @tape.play(edit output[size..])
+  if size == until_start { @mode = :playing }
+}
+
 // The foot pedal. The first press begins the first take, and the second closes it into a loop.
 // After that, presses begin and end layers in turn.
 //
 // `late_by` says how long ago the foot came down, as when the pedal's message was delayed or fell
 // inside the last block. A take or a layer then begins back there, with what's been played since,
 // and the first take ends back there. A layer that's ended late keeps all that it has recorded.
+//
+// A layer that's begun just after the loop's start reaches back to it, and one that's ended just
+// before the start runs on to it. Notes between the press and the start are kept in every case.
 pub fn Looper.press(edit self, late_by: Size = 0) fails Refusal {
   claim never allocates
   claim never frees
@@ -121,8 +142,8 @@ pub fn Looper.press(edit self, late_by: Size = 0) fails Refusal {
   match @mode {
     :empty => @begin_take(late_by)
     :recording => @close_take(late_by)
-    :playing => @begin_layer(late_by)
-    :overdubbing => @mode = :playing
+    :playing | :finishing => @begin_layer(late_by)
+    :overdubbing => @mode = if @is_ahead_of_start(late_by) { :finishing } else { :playing }
   }
 }
 
@@ -140,8 +161,10 @@ fn Looper.close_take(edit self, late_by: Size) fails Refusal {
 }
 
 fn Looper.begin_layer(edit self, late_by: Size) {
+  reach = snap.reach_back(@position(), @length(), late_by, @settings.snap_window)
+
   // Input that's already in the loop mustn't be added again.
-  samples_ago = min(late_by, @tape.unrecorded())
+  samples_ago = min(reach, @tape.unrecorded())
   (older, newer) = @recent.last(samples_ago)
   @tape.begin_layer(samples_ago)
   @tape.catch_up(older)
@@ -149,8 +172,14 @@ fn Looper.begin_layer(edit self, late_by: Size) {
   @mode = :overdubbing
 }
 
+fn Looper.is_ahead_of_start(self, late_by: Size) -> Bool {
+  snap.is_ahead_of_start(@position(), @length(), late_by, @settings.snap_window)
+}
+
 // Makes the loop twice as long by repeating it, so that later layers can differ between its halves.
 // If a layer is being recorded, the rest of it becomes a new layer.
+//
+// The pass that's playing becomes the first half, unless it's about to end. Then the next one does.
 pub fn Looper.double(edit self) fails Refusal {
   claim never allocates
   claim never frees
@@ -158,7 +187,7 @@ pub fn Looper.double(edit self) fails Refusal {
   if @mode is :empty | :recording { fail :no_loop }
   if not @tape.has_laps_to_double() { fail :too_many_doublings }
   if not @tape.has_room_to_double() { fail :too_long }
-  @tape.double()
+  @tape.double(to_second_half: @is_ahead_of_start(0))
   if @mode is not :playing { @tape.begin_layer() }
 }
 

@@ -206,11 +206,13 @@ pub fn Tape.has_room_to_double(self) -> Bool {
   2 * @laps * @phrase.round_up(@chunk_size) <= @max_length()
 }
 
-// Makes the loop twice as long, with the head in its first half. This ends any layer.
-pub fn Tape.double(edit self) {
+// Makes the loop twice as long, with the head at the same place in either half. This ends any
+// layer.
+pub fn Tape.double(edit self, to_second_half: Bool) {
   require @has_laps_to_double(), @has_room_to_double()
 
   @push_step()
+  if to_second_half { @head.lap += @laps }
   @laps *= 2
 }
 

@@ -3,7 +3,7 @@
 import looper { Looper, Settings }
 
 // Has room for eight chunks of four samples.
-pub const small = Settings { memory: 32, max_late: 10, chunk_size: 4 }
+pub const small = Settings { memory: 32, max_late: 10, snap_window: 0, chunk_size: 4 }
 
 // Processes one block, and returns what the player hears.
 pub fn play(edit looper: Looper, input: [Int]) -> List<Int> {
