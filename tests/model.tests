@@ -1,0 +1,177 @@
+// A slow, plain looper to compare the real one with. It works a sample at a time, remembers all of
+// its input, and keeps a whole copy of the loop for each undo step.
+
+import looper { Mode, Outcome, Refusal, Settings }
+
+data Version {
+  sound: List<Int> = [],
+  doublings: Int = 0,
+  // A name for each chunk of the loop. Chunks that could be shared have the same name.
+  chunk_names: List<Int> = [],
+  // For each sample of all the input so far, whether it's in this version.
+  has_input: List<Bool> = [],
+}
+
+data UndoStep { before: Version, links_passed: Int = 0 }
+
+pub type Model {
+  settings: Settings,
+  pub readonly mode: Mode = :empty,
+  pub readonly position: Int = 0,
+  now: Version = Version {},
+  steps: List<UndoStep> = [],
+  input: List<Int>,
+  names_used: Int = 0,
+  // What the layer that's being recorded has passed and changed, by place in the phrase and the
+  // loop.
+  passed: Set<Int> = Set(),
+  changed: Set<Int> = Set(),
+}
+
+pub fn Model.new(settings: Settings) -> Model {
+  Model { settings, input: List.filled(settings.max_late, 0) }
+}
+
+pub fn Model.sound(self) -> List<Int> { @now.sound }
+pub fn Model.undo_steps(self) -> Int { @steps.size }
+
+pub fn Model.used_chunks(self) -> Int {
+  if @mode == :recording { return @now.sound.size.ceil_div(@settings.chunk_size) }
+  Set.of(@now.chunk_names + @steps.flat_map(step => step.before.chunk_names)).size
+}
+
+pub fn Model.process(edit self, input: [Int]) -> (List<Int>, Outcome) {
+  var output = List<Int>(), outcome = Outcome.ok
+  for sample in input {
+    if @mode == :recording and @now.sound.size == @memory_chunks() * @settings.chunk_size {
+      @close(late_by: 0)
+      outcome = :take_cut_short
+    }
+
+    @input.push(sample)
+    if @mode == :recording { @now.sound.push(sample) }
+    if @mode is :empty | :recording {
+      output.push(0)
+      continue
+    }
+
+    output.push(@now.sound[@position])
+    if @mode != :playing { @add(@input.size - 1, @position) }
+    @position = (@position + 1) % @now.sound.size
+    if @mode == :finishing and @position == 0 { @mode = :playing }
+  }
+
+  (output, outcome)
+}
+
+pub fn Model.press(edit self, late_by: Int) -> Refusal? {
+  if late_by > @settings.max_late { return :too_late }
+  match @mode {
+    :empty => {
+      @now.sound = @input.last_items(late_by).list()
+      @mode = :recording
+    }
+    :recording => {
+      if late_by >= @now.sound.size { return :take_is_empty }
+      @close(late_by)
+    }
+    :playing | :finishing => {
+      reach = late_by + @settings.snap_window + 1
+      start = List
+        .filled_by(reach, ago => ago)
+        .first_where(ago => { ago >= late_by and @place(-ago) == 0 })
+
+      @begin_layer()
+      @mode = :overdubbing
+      var ago = 0
+      while ago < (start else late_by) and not @has(@input.size - ago - 1) { ago += 1 }
+      for back in reverse 1..=ago { @add(@input.size - back, @place(-back)) }
+    }
+    :overdubbing => @mode = if @starts_within(@settings.snap_window - late_by) {
+      :finishing
+    } else {
+      :playing
+    }
+  }
+
+  none
+}
+
+pub fn Model.double(edit self) -> Refusal? {
+  if @mode is :empty | :recording { return :no_loop }
+  if @now.doublings == @settings.max_doublings { return :too_many_doublings }
+  if 2 * @now.chunk_names.size > @memory_chunks() { return :too_long }
+  @save()
+  if @starts_within(@settings.snap_window) { @position += @now.sound.size }
+  @now.sound = @now.sound.repeat(2)
+  @now.chunk_names = @now.chunk_names.repeat(2)
+  @now.doublings += 1
+  if @mode != :playing { @begin_layer() }
+  none
+}
+
+pub fn Model.undo(edit self) -> Refusal? {
+  step = @steps.pop() else return :nothing_to_undo
+  @now = step.before
+  @position %= @now.sound.size
+  @mode = :playing
+  none
+}
+
+pub fn Model.clear(edit self) { self = Model { settings: @settings, input: @input } }
+
+fn Model.close(edit self, late_by: Int) {
+  @now.sound.truncate(@now.sound.size - late_by)
+  @now.has_input = List.filled(@input.size - late_by, true)
+  @names_used = @now.sound.size.ceil_div(@settings.chunk_size)
+  @now.chunk_names = List.filled_by(@names_used, name => name)
+  @position = late_by % @now.sound.size
+  @mode = :playing
+}
+
+fn Model.save(edit self) {
+  @steps.push(UndoStep { before: @now })
+  if @steps.size > @settings.max_undo_steps { _ = @steps.remove(0) }
+}
+
+fn Model.begin_layer(edit self) {
+  @save()
+  @passed = Set()
+  @changed = Set()
+}
+
+// Adds one sample of the input to the loop. There's memory for four links to a chunk, and one spare
+// chunk.
+fn Model.add(edit self, moment: Int, place: Int) {
+  phrase = @now.sound.size >> @now.doublings
+  links = phrase.ceil_div(@settings.chunk_size)
+  link = place % phrase / @settings.chunk_size
+  chunk = place / phrase * links + link
+  if not @passed.has(link) {
+    while links + @steps.sum(step => step.links_passed) >= 4 * @memory_chunks() {
+      _ = @steps.remove(0)
+    }
+
+    if edit @steps.last() is some(step) { step.links_passed += 1 }
+    @passed.add(link)
+  }
+
+  if @input[moment] != 0 and not @changed.has(chunk) {
+    while @used_chunks() > @memory_chunks() { _ = @steps.remove(0) }
+    @now.chunk_names[chunk] = @names_used
+    @names_used += 1
+    @changed.add(chunk)
+  }
+
+  @now.sound[place] += @input[moment]
+  @now.has_input.grow_to(moment + 1, false)
+  @now.has_input[moment] = true
+}
+
+fn Model.has(self, moment: Int) -> Bool { moment < @now.has_input.size and @now.has_input[moment] }
+fn Model.place(self, from_now: Int) -> Int { (@position + from_now).floor_mod(@now.sound.size) }
+fn Model.memory_chunks(self) -> Int { @settings.memory.ceil_div(@settings.chunk_size) }
+
+fn Model.starts_within(self, samples: Int) -> Bool {
+  @position != 0 and @position + samples >= @now.sound.size
+}
