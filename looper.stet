@@ -6,6 +6,7 @@
 
 pub module
 
+import cost
 import ./core/recent { Recent }
 import ./core/snap
 import ./core/tape { Tape, links_per_chunk }
@@ -33,6 +34,12 @@ pub data Settings {
     1 <= memory <= max_chunks * chunk_size,
     max_late <= memory,
     max_undo_steps >= 1
+
+// The most work that one sample can cause, counted in loop iterations or 16 bytes copied. It
+// doesn't depend on `memory`. That much is needed only where a layer enters a new chunk.
+pub spec fn Settings.work_limit(self) -> Int {
+  200 + @chunk_size + 2 * (1 << @max_doublings) + 2 * @max_undo_steps
+}
 
 pub type Mode =
   | empty
@@ -73,6 +80,7 @@ pub unique type Looper {
   tape: Tape,
   recent: Recent,
 }
+  claim @tape.work_limit() == @settings.work_limit()
 
 // Sets aside all the memory that the looper will ever use.
 pub fn Looper.new(settings: Settings) -> Looper {
@@ -90,6 +98,7 @@ pub fn Looper.new(settings: Settings) -> Looper {
 // through, so add it to the output if the player needs to hear it.
 pub fn Looper.process(edit self, input: [F32], edit output: [F32]) -> Outcome {
   require output.size == input.size
+  claim cost.steps() <= 2 * input.size * @settings.work_limit()
   claim never allocates
   claim never frees
 
@@ -135,6 +144,7 @@ fn Looper.finish_layer(edit self, input: [F32], edit output: [F32]) {
 // A layer that's begun just after the loop's start reaches back to it, and one that's ended just
 // before the start runs on to it. Notes between the press and the start are kept in every case.
 pub fn Looper.press(edit self, late_by: Size = 0) fails Refusal {
+  claim cost.steps() <= 2 * (@settings.max_late + @settings.snap_window) * @settings.work_limit()
   claim never allocates
   claim never frees
 
@@ -148,6 +158,8 @@ pub fn Looper.press(edit self, late_by: Size = 0) fails Refusal {
 }
 
 fn Looper.begin_take(edit self, late_by: Size) {
+  claim cost.steps() <= late_by * @settings.work_limit()
+
   (older, newer) = @recent.last(late_by)
   @tape.append(older)
   @tape.append(newer)
@@ -161,11 +173,16 @@ fn Looper.close_take(edit self, late_by: Size) fails Refusal {
 }
 
 fn Looper.begin_layer(edit self, late_by: Size) {
+  claim cost.steps() <= 2 * (late_by + @settings.snap_window) * @settings.work_limit()
+
   reach = snap.reach_back(@position(), @length(), late_by, @settings.snap_window)
 
   // Input that's already in the loop mustn't be added again.
   samples_ago = min(reach, @tape.unrecorded())
   (older, newer) = @recent.last(samples_ago)
+  spec limit = @settings.work_limit()
+  prove older.size * limit + newer.size * limit == samples_ago * limit
+  prove samples_ago * (limit + 1) <= 2 * (late_by + @settings.snap_window) * limit
   @tape.begin_layer(samples_ago)
   @tape.catch_up(older)
   @tape.catch_up(newer)
@@ -181,6 +198,7 @@ fn Looper.is_ahead_of_start(self, late_by: Size) -> Bool {
 //
 // The pass that's playing becomes the first half, unless it's about to end. Then the next one does.
 pub fn Looper.double(edit self) fails Refusal {
+  claim cost.steps() == 0
   claim never allocates
   claim never frees
 
@@ -194,6 +212,7 @@ pub fn Looper.double(edit self) fails Refusal {
 // Takes back the newest doubling or layer, even one that's still being recorded. The loop plays on
 // from the same place.
 pub fn Looper.undo(edit self) fails Refusal {
+  claim cost.steps() == 0
   claim never allocates
   claim never frees
 
@@ -204,6 +223,7 @@ pub fn Looper.undo(edit self) fails Refusal {
 
 // Erases the loop and its undo steps.
 pub fn Looper.clear(edit self) {
+  claim cost.steps() == 0
   claim never allocates
   claim never frees
 

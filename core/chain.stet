@@ -50,6 +50,8 @@ pub fn Chain.remove(edit self, link: Id) { @join(@previous(link), @next(link)) }
 // Puts a copy of `original` in its place, with a chunk for each of the loop's laps. `is_copy` says
 // which links the same layer has put in.
 pub fn Chain.replace(edit self, original: Id, link: Id, laps: Size, is_copy: fn(Id) -> Bool) {
+  require laps <= @max_laps
+
   previous = @previous(original)
   next = @next(original)
   @links[link] = Link { previous: link, next: link, original, laps: u32(laps) }
@@ -69,7 +71,7 @@ pub fn Chain.restore(edit self, arc: Arc) {
   @join(arc.last, @next(arc.last))
 }
 
-fn Chain.row(self, link: Id) -> edit [Id] { @chunks[Int(link) * @max_laps..][..@links[link].laps] }
+fn Chain.row(self, link: Id) -> edit [Id] { @chunks.chunk(link, @max_laps)[..@links[link].laps] }
 
 fn Chain.join(edit self, first: Id, second: Id) {
   @links[first].next = second
