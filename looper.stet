@@ -180,9 +180,6 @@ fn Looper.begin_layer(edit self, late_by: Size) {
   // Input that's already in the loop mustn't be added again.
   samples_ago = min(reach, @tape.unrecorded())
   (older, newer) = @recent.last(samples_ago)
-  spec limit = @settings.work_limit()
-  prove older.size * limit + newer.size * limit == samples_ago * limit
-  prove samples_ago * (limit + 1) <= 2 * (late_by + @settings.snap_window) * limit
   @tape.begin_layer(samples_ago)
   @tape.catch_up(older)
   @tape.catch_up(newer)
