@@ -35,6 +35,18 @@ pub data Settings {
     max_late <= memory,
     max_undo_steps >= 1
 
+// Settings for a player's foot: a press may be a quarter of a second late, and snaps from within a
+// tenth of a second.
+pub fn Settings.for_rate(sample_rate: Size, memory_seconds: Size) -> Settings {
+  require sample_rate >= 1, memory_seconds >= 1
+
+  Settings {
+    memory: sample_rate * memory_seconds,
+    max_late: sample_rate / 4,
+    snap_window: sample_rate / 10,
+  }
+}
+
 // The most work that one sample can cause, counted in loop iterations or 16 bytes copied. It
 // doesn't depend on `memory`. That much is needed only where a layer enters a new chunk.
 pub spec fn Settings.work_limit(self) -> Int {
