@@ -6,6 +6,7 @@
 // joined to each other as an arc. Undo puts that arc back by joining its two ends to the chain.
 
 import ./pool { Id }
+import ./resident
 
 data Link {
   previous: Id = 0,
@@ -22,7 +23,11 @@ pub data Arc { first: Id, last: Id }
 pub type Chain { links: List<Link>, chunks: List<Id>, pub readonly max_laps: Size }
 
 pub fn Chain.new(size: Size, max_laps: Size) -> Chain {
-  Chain { links: List.filled(size, Link {}), chunks: List.filled(size * max_laps, Id(0)), max_laps }
+  Chain {
+    links: resident.filled(size, Link {}),
+    chunks: resident.filled(size * max_laps, Id(0)),
+    max_laps,
+  }
 }
 
 pub fn Chain.next(self, link: Id) -> Id { @links[link].next }

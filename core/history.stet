@@ -2,6 +2,7 @@
 
 import ./chain { Arc }
 import ./pool { Mark }
+import ./resident
 
 // A state of both pools.
 pub data Marks { chunks: Mark = Mark {}, links: Mark = Mark {} }
@@ -21,7 +22,7 @@ pub type History { steps: List<Step>, first: Size = 0, pub readonly size: Size =
 pub fn History.new(capacity: Size) -> History {
   require capacity >= 1
 
-  History { steps: List.filled(capacity, Step {}) }
+  History { steps: resident.filled(capacity, Step {}) }
 }
 
 pub fn History.capacity(self) -> Size { @steps.size }

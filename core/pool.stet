@@ -4,6 +4,8 @@
 // are all of its state. Going back to an earlier state only resets those counters, and giving up
 // that state frees all that it held without visiting any of it.
 
+import ./resident
+
 pub type Id = u32
 
 // A state of the pool that it can go back to.
@@ -23,7 +25,7 @@ pub fn Pool.new(size: Size) -> Pool {
 
   // The queue has to keep what it held at the oldest mark as well as what was retired since. Each
   // of those has a number at most once.
-  Pool { size, queue: List.filled(2 * size, Id(0)), acquired_at: List.filled(size, 0) }
+  Pool { size, queue: resident.filled(2 * size, Id(0)), acquired_at: resident.filled(size, 0) }
 }
 
 // Counts the numbers that are in use neither now nor in any state since `oldest`.

@@ -1,10 +1,14 @@
 // The last moments of the input, which a late press reaches back into.
 
+import ./resident
+
 // A ring, which begins as silence. `next` is where the next sample goes, over the oldest.
 pub type Recent { samples: List<F32>, next: Size = 0 } where next < samples.size
 
 // Keeps at least `size` samples.
-pub fn Recent.new(size: Size) -> Recent { Recent { samples: List.filled(max(size, 1), F32(0)) } }
+pub fn Recent.new(size: Size) -> Recent {
+  Recent { samples: resident.filled(max(size, 1), F32(0)) }
+}
 
 pub fn Recent.add(edit self, input: [F32]) {
   kept = input.last_items(@samples.size)

@@ -9,6 +9,7 @@ import ./chain { Arc, Chain }
 import ./history { History, Marks, Step }
 import ./mix
 import ./pool { Id, Pool }
+import ./resident
 
 // A layer copies the links that it passes even where it's silent, so it can use more links than
 // chunks. They're small, so there are more of them.
@@ -45,7 +46,7 @@ pub fn Tape.new(chunks: Size, chunk_size: Size, max_laps: Size, max_undo_steps: 
   with_spare = chunks + 1
   Tape {
     chunk_size,
-    samples: List.filled(with_spare * chunk_size, F32(0)),
+    samples: resident.filled(with_spare * chunk_size, F32(0)),
     chunk_pool: Pool.new(with_spare),
     link_pool: Pool.new(chunks * links_per_chunk),
     chain: Chain.new(chunks * links_per_chunk, max_laps),
@@ -270,6 +271,8 @@ fn Tape.acquire_chunk(edit self) -> Id {
   claim cost.steps() <= old @history.size + 1
 
   loop {
+    decreases @history.size
+
     if @chunk_pool.acquire(@oldest_marks().chunks) is some(chunk) { return chunk }
     @history.drop_oldest()
   }
@@ -280,6 +283,8 @@ fn Tape.acquire_link(edit self) -> Id {
   claim cost.steps() <= old @history.size + 1
 
   loop {
+    decreases @history.size
+
     if @link_pool.acquire(@oldest_marks().links) is some(link) { return link }
     @history.drop_oldest()
   }
