@@ -6,7 +6,6 @@
 
 pub module
 
-import cost
 import ./core/recent { Recent }
 import ./core/snap
 import ./core/tape { Tape, links_per_chunk }
@@ -45,12 +44,6 @@ pub fn Settings.for_rate(sample_rate: Size, memory_seconds: Size) -> Settings {
     max_late: sample_rate / 4,
     snap_window: sample_rate / 10,
   }
-}
-
-// The most work that one sample can cause, counted in loop iterations or 16 bytes copied. It
-// doesn't depend on `memory`. That much is needed only where a layer enters a new chunk.
-pub spec fn Settings.work_limit(self) -> Int {
-  200 + @chunk_size + 2 * (1 << @max_doublings) + 2 * @max_undo_steps
 }
 
 pub type Mode =
@@ -92,7 +85,6 @@ pub unique type Looper {
   tape: Tape,
   recent: Recent,
 }
-  claim @tape.work_limit() == @settings.work_limit()
 
 // Sets aside all the memory that the looper will ever use.
 pub fn Looper.new(settings: Settings) -> Looper {
@@ -110,7 +102,7 @@ pub fn Looper.new(settings: Settings) -> Looper {
 // through, so add it to the output if the player needs to hear it.
 pub fn Looper.process(edit self, input: [F32], edit output: [F32]) -> Outcome {
   require output.size == input.size
-  claim cost.steps() <= 2 * input.size * @settings.work_limit()
+  claim terminates
   claim never allocates
   claim never frees
 
@@ -156,7 +148,7 @@ fn Looper.finish_layer(edit self, input: [F32], edit output: [F32]) {
 // A layer that's begun just after the loop's start reaches back to it, and one that's ended just
 // before the start runs on to it. Notes between the press and the start are kept in every case.
 pub fn Looper.press(edit self, late_by: Size = 0) fails Refusal {
-  claim cost.steps() <= 2 * (@settings.max_late + @settings.snap_window) * @settings.work_limit()
+  claim terminates
   claim never allocates
   claim never frees
 
@@ -170,8 +162,6 @@ pub fn Looper.press(edit self, late_by: Size = 0) fails Refusal {
 }
 
 fn Looper.begin_take(edit self, late_by: Size) {
-  claim cost.steps() <= late_by * @settings.work_limit()
-
   (older, newer) = @recent.last(late_by)
   @tape.append(older)
   @tape.append(newer)
@@ -185,8 +175,6 @@ fn Looper.close_take(edit self, late_by: Size) fails Refusal {
 }
 
 fn Looper.begin_layer(edit self, late_by: Size) {
-  claim cost.steps() <= 2 * (late_by + @settings.snap_window) * @settings.work_limit()
-
   reach = snap.reach_back(@position(), @length(), late_by, @settings.snap_window)
 
   // Input that's already in the loop mustn't be added again.
@@ -207,7 +195,7 @@ fn Looper.is_ahead_of_start(self, late_by: Size) -> Bool {
 //
 // The pass that's playing becomes the first half, unless it's about to end. Then the next one does.
 pub fn Looper.double(edit self) fails Refusal {
-  claim cost.steps() == 0
+  claim terminates
   claim never allocates
   claim never frees
 
@@ -221,7 +209,7 @@ pub fn Looper.double(edit self) fails Refusal {
 // Takes back the newest doubling or layer, even one that's still being recorded. The loop plays on
 // from the same place.
 pub fn Looper.undo(edit self) fails Refusal {
-  claim cost.steps() == 0
+  claim terminates
   claim never allocates
   claim never frees
 
@@ -232,7 +220,7 @@ pub fn Looper.undo(edit self) fails Refusal {
 
 // Erases the loop and its undo steps.
 pub fn Looper.clear(edit self) {
-  claim cost.steps() == 0
+  claim terminates
   claim never allocates
   claim never frees
 

@@ -25,8 +25,6 @@ pub fn History.new(capacity: Size) -> History {
   History { steps: resident.filled(capacity, Step {}) }
 }
 
-pub fn History.capacity(self) -> Size { @steps.size }
-
 pub fn History.oldest(self) -> edit Step? {
   if @size == 0 { none } else { @steps[@slot(0)] }
 }

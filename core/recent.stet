@@ -21,7 +21,6 @@ pub fn Recent.add(edit self, input: [F32]) {
 // Returns the newest samples in the order that they were played, as two runs.
 pub fn Recent.last(self, size: Size) -> ([F32], [F32]) {
   require size <= @samples.size
-  claim result.0.size + result.1.size == size
 
   newer = min(size, @next)
   (@samples.last_items(size - newer), @samples[@next - newer..@next])

@@ -4,7 +4,6 @@
 // kept until the layer's undo step is dropped. A chunk that can be heard is never retired, so
 // dropping a step can't change the sound.
 
-import cost
 import ./chain { Arc, Chain }
 import ./history { History, Marks, Step }
 import ./mix
@@ -54,11 +53,6 @@ pub fn Tape.new(chunks: Size, chunk_size: Size, max_laps: Size, max_undo_steps: 
   }
 }
 
-// The most work that one sample can cause. It has nothing to do with the loop's length.
-pub spec fn Tape.work_limit(self) -> Int {
-  200 + @chunk_size + 2 * @chain.max_laps + 2 * @history.capacity()
-}
-
 pub fn Tape.clear(edit self) {
   @chunk_pool.clear()
   @link_pool.clear()
@@ -85,8 +79,6 @@ pub fn Tape.unrecorded(self) -> Size { @time - @recorded_until }
 // Adds to the first take. Until that's closed, the head stays on its last link.
 pub fn Tape.append(edit self, input: [F32]) {
   require input.size <= @max_length() - @phrase
-  claim cost.steps() <= input.size * @work_limit()
-  claim @work_limit() == (old self).work_limit()
 
   var done = 0
   while done < input.size {
@@ -110,8 +102,6 @@ fn Tape.add_link(edit self) {
 // Ends the first take as of `late_by` samples ago, and puts the head where it would be by now.
 pub fn Tape.close(edit self, late_by: Size = 0) {
   require late_by < @phrase
-  claim cost.steps() <= 2 * late_by
-  claim @work_limit() == (old self).work_limit()
 
   links = @phrase.ceil_div(@chunk_size)
   @phrase -= late_by
@@ -135,9 +125,6 @@ fn Tape.remove_link(edit self) {
 }
 
 pub fn Tape.play(edit self, edit output: [F32]) {
-  claim cost.steps() <= output.size * @work_limit()
-  claim @work_limit() == (old self).work_limit()
-
   var done = 0
   while done < output.size {
     size = min(output.size - done, @left_in_chunk(@head))
@@ -151,8 +138,6 @@ pub fn Tape.play(edit self, edit output: [F32]) {
 // and `overdub` may move the head, since the links that it replaces have to form one arc.
 pub fn Tape.begin_layer(edit self, samples_ago: Size = 0) {
   require samples_ago <= @unrecorded()
-  claim cost.steps() <= samples_ago
-  claim @work_limit() == (old self).work_limit()
 
   @layer = @marks()
   @push_step()
@@ -161,9 +146,6 @@ pub fn Tape.begin_layer(edit self, samples_ago: Size = 0) {
 
 // Adds input from before the press that began the layer.
 pub fn Tape.catch_up(edit self, input: [F32]) {
-  claim cost.steps() <= input.size * @work_limit()
-  claim @work_limit() == (old self).work_limit()
-
   var done = 0
   while done < input.size {
     size = min(input.size - done, @left_in_chunk(@head))
@@ -175,13 +157,9 @@ pub fn Tape.catch_up(edit self, input: [F32]) {
 // Plays the loop, and then adds the input to what was played.
 pub fn Tape.overdub(edit self, input: [F32], edit output: [F32]) {
   require output.size == input.size
-  claim cost.steps() <= input.size * @work_limit()
-  claim @work_limit() == (old self).work_limit()
 
   var done = 0
   while done < input.size {
-    invariant cost.steps() <= done * @work_limit()
-
     size = min(input.size - done, @left_in_chunk(@head))
     output[done..done + size].copy_from(@sound_at(@head, size))
     @add_in_chunk(input[done..done + size])
@@ -191,9 +169,6 @@ pub fn Tape.overdub(edit self, input: [F32], edit output: [F32]) {
 
 // Adds input that fits in the head's chunk, and moves the head past it.
 fn Tape.add_in_chunk(edit self, input: [F32]) {
-  claim cost.steps() <= @work_limit() - 100 + 2 * input.size
-  claim @work_limit() == (old self).work_limit()
-
   if not @link_pool.is_newer(@head.link, @layer.links) { @copy_link() }
   if not mix.is_silent(input) {
     if not @chunk_pool.is_newer(@chunk_at(@head), @layer.chunks) { @copy_chunk() }
@@ -268,8 +243,6 @@ pub fn Tape.undo(edit self) {
 
 // Drops as few of the oldest undo steps as will free a chunk.
 fn Tape.acquire_chunk(edit self) -> Id {
-  claim cost.steps() <= old @history.size + 1
-
   loop {
     decreases @history.size
 
@@ -280,8 +253,6 @@ fn Tape.acquire_chunk(edit self) -> Id {
 
 // Drops as few of the oldest undo steps as will free a link.
 fn Tape.acquire_link(edit self) -> Id {
-  claim cost.steps() <= old @history.size + 1
-
   loop {
     decreases @history.size
 

@@ -1,0 +1,6 @@
+#!/bin/sh
+set -e
+
+mkdir -p tmp
+stet build tests/bounded_work.stet -o tmp/bounded_work
+tmp/bounded_work
