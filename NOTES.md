@@ -16,3 +16,23 @@
 4. A layer copies only the chunks that it changes, and doubling copies none.
 5. The audio never waits for the looper: nothing is allocated or freed after it's made, and no block or
    press takes more work because the loop is longer.
+
+## Other rules
+- The first take isn't an undo step. `clear` removes it, and can't be undone. There's no redo.
+- Every layer is an undo step, even a silent one, so that undo never takes the layer before by surprise.
+- Undo during a layer removes that layer and stops recording.
+- Doubling during a layer makes the rest of it a new layer, so it takes three undos to get back.
+- A doubling within the snap window before the loop's start makes the next pass the first half.
+  Otherwise the pass that's playing is the first half.
+- A press while a layer is running on to the loop's start begins a new layer at once.
+- A late press that closes the first take leaves out what was played after the foot came down. A second
+  press with the same `late_by` puts that in a layer. A late press that ends a layer removes nothing.
+- A late or snapped press doesn't reach back into input that's already in the loop, but it can reach
+  input whose layer was undone.
+- If dropping every older step isn't enough, the layer that's being recorded loses its own undo step, and
+  goes on recording.
+- Each lap of the loop takes whole chunks, which counts when deciding whether a doubling fits.
+- Silence is a sample of exactly 0, so a host has to gate a noisy input if quiet stretches are to stay
+  shared. A layer uses a link for each chunk's length of the phrase that it passes, silent or not. There
+  are four links for each chunk of memory, and running out of them drops undo steps too.
+- Samples are added as they are, with no fades, clipping or filtering of NaN.
