@@ -38,6 +38,11 @@ pub data Settings {
 // tenth of a second.
 pub fn Settings.for_rate(sample_rate: Size, memory_seconds: Size) -> Settings {
   require sample_rate >= 1, memory_seconds >= 1
+  claim result.memory == sample_rate * memory_seconds
+
+  // These are 250 ms and 100 ms, rounded down to whole samples.
+  claim result.max_late == sample_rate * 250 / 1000
+  claim result.snap_window == sample_rate * 100 / 1000
 
   Settings {
     memory: sample_rate * memory_seconds,
