@@ -1,4 +1,4 @@
-// The tests write samples as whole numbers, which are easy to read and add up exactly.
+// Most examples write samples as whole numbers, which are easy to read and add up exactly.
 
 import looper { Looper, Settings }
 
@@ -7,9 +7,13 @@ pub const small = Settings { memory: 32, max_late: 10, snap_window: 0, chunk_siz
 
 // Processes one block, and returns what the player hears.
 pub fn play(edit looper: Looper, input: [Int]) -> List<Int> {
+  whole_numbers(play_audio(edit looper, floats(input)))
+}
+
+pub fn play_audio(edit looper: Looper, input: [F32]) -> List<F32> {
   var output = List.filled(input.size, F32(-1))
-  expect looper.process(floats(input), edit output) == :ok
-  whole_numbers(output)
+  expect looper.process(input, edit output) == :ok
+  output
 }
 
 // Processes one block of silence.
@@ -33,15 +37,19 @@ pub fn add_layer(edit looper: Looper, input: [Int]) {
   looper.press()
 }
 
-pub fn contents(looper: Looper) -> List<Int> {
+pub fn contents(looper: Looper) -> List<Int> { whole_numbers(audio_of(looper)) }
+
+pub fn audio_of(looper: Looper) -> List<F32> {
   var output = List.filled(looper.length(), F32(-1))
   looper.copy_to(edit output)
-  whole_numbers(output)
+  output
 }
 
 pub fn count_to(last: Size) -> List<Int> { List.filled_by(last, i => i + 1) }
 pub fn floats(samples: [Int]) -> List<F32> { samples.map(sample => F32(sample)) }
 
 pub fn whole_numbers(samples: [F32]) -> List<Int> {
-  samples.map(sample => sample.to_int() else panic("a test's samples are finite"))
+  numbers = samples.map(sample => sample.to_int() else panic("a test's samples are finite"))
+  expect floats(numbers) == samples
+  numbers
 }

@@ -4,7 +4,7 @@
 import looper { Mode, Outcome, Refusal, Settings }
 
 data Version {
-  sound: List<Int> = [],
+  sound: List<F32> = [],
   doublings: Int = 0,
   // A name for each chunk of the loop. Chunks that could be shared have the same name.
   chunk_names: List<Int> = [],
@@ -20,7 +20,7 @@ pub type Model {
   pub readonly position: Int = 0,
   now: Version = Version {},
   steps: List<UndoStep> = [],
-  input: List<Int>,
+  input: List<F32>,
   names_used: Int = 0,
   // What the layer that's being recorded has passed and changed, by place in the phrase and the
   // loop.
@@ -29,10 +29,10 @@ pub type Model {
 }
 
 pub fn Model.new(settings: Settings) -> Model {
-  Model { settings, input: List.filled(settings.max_late, 0) }
+  Model { settings, input: List.filled(settings.max_late, F32(0)) }
 }
 
-pub fn Model.sound(self) -> List<Int> { @now.sound }
+pub fn Model.sound(self) -> List<F32> { @now.sound }
 pub fn Model.undo_steps(self) -> Int { @steps.size }
 
 pub fn Model.used_chunks(self) -> Int {
@@ -40,8 +40,8 @@ pub fn Model.used_chunks(self) -> Int {
   Set.of(@now.chunk_names + @steps.flat_map(step => step.before.chunk_names)).size
 }
 
-pub fn Model.process(edit self, input: [Int]) -> (List<Int>, Outcome) {
-  var output = List<Int>(), outcome = Outcome.ok
+pub fn Model.process(edit self, input: [F32]) -> (List<F32>, Outcome) {
+  var output = List<F32>(), outcome = Outcome.ok
   for sample in input {
     if @mode == :recording and @now.sound.size == @memory_chunks() * @settings.chunk_size {
       @close(late_by: 0)
@@ -51,7 +51,7 @@ pub fn Model.process(edit self, input: [Int]) -> (List<Int>, Outcome) {
     @input.push(sample)
     if @mode == :recording { @now.sound.push(sample) }
     if @mode is :empty | :recording {
-      output.push(0)
+      output.push(0.0)
       continue
     }
 
@@ -156,7 +156,7 @@ fn Model.add(edit self, moment: Int, place: Int) {
     @passed.add(link)
   }
 
-  if @input[moment] != 0 and not @changed.has(chunk) {
+  if @input[moment] != 0.0 and not @changed.has(chunk) {
     while @used_chunks() > @memory_chunks() { _ = @steps.remove(0) }
     @now.chunk_names[chunk] = @names_used
     @names_used += 1

@@ -2,22 +2,21 @@
 
 import looper { Looper, Refusal, Settings }
 import random
-import ./helpers { contents, floats }
+import ./helpers { audio_of }
 import ./model { Model }
 
-type Action = play(List<u8>) | press(Few) | double | undo | clear
+type Action = play(List<F32>) | press(Few) | double | undo | clear
 type Few = Int where 0 <= it <= 8
 
 fn check_session(settings: Settings, actions: [Action]) {
   var looper = Looper(settings), model = Model(settings)
   for action in actions {
     match action {
-      :play(notes) => {
-        input = notes.map(note => Int(note) - 1)
+      :play(input) => {
         var output = List.filled(input.size, F32(0.5))
-        outcome = looper.process(floats(input), edit output)
+        outcome = looper.process(input, edit output)
         (expected, expected_outcome) = model.process(input)
-        expect output == floats(expected) and outcome == expected_outcome
+        expect sounds_same(output, expected) and outcome == expected_outcome
       }
       :press(late_by) => expect refusal_of(() => looper.press(late_by)) == model.press(late_by)
       :double => expect refusal_of(() => looper.double()) == model.double()
@@ -32,8 +31,13 @@ fn check_session(settings: Settings, actions: [Action]) {
     expect looper.length() == model.sound().size
     expect looper.undo_steps() == model.undo_steps()
     expect looper.used_chunks() == model.used_chunks()
-    if looper.mode != :recording { expect contents(looper) == model.sound() }
+    if looper.mode != :recording { expect sounds_same(audio_of(looper), model.sound()) }
   }
+}
+
+// The two zeros count as one sound, and so do all NaNs.
+fn sounds_same(a: [F32], b: [F32]) -> Bool {
+  a.size == b.size and every i in 0..a.size { a[i] == b[i] or (a[i].is_nan() and b[i].is_nan()) }
 }
 
 fn refusal_of(call: fn() fails Refusal) -> Refusal? {
@@ -53,11 +57,19 @@ fn random_settings(edit rng: random.Rng) -> Settings {
   }
 }
 
-// A note of 1 is silence. Some blocks are all silence, so that layers leave chunks shared.
+// Half of the blocks are all silence, so that layers leave chunks shared. The rest have a level
+// from well past clipping down to the quietest that an F32 holds, and some silent samples.
+fn random_block(edit rng: random.Rng) -> List<F32> {
+  levels = [9.0, 1.0, 1.0, 0.01, 1e-5, 1e-12, 1e-30, 1e-44]
+  level = if rng.below(2) == 0 { 0.0 } else { levels[rng.below(levels.size)] }
+  List.filled_by(rng.below(12), _ => {
+    if rng.below(10) == 0 { F32(0) } else { F32(level * (2.0 * rng.float() - 1.0)) }
+  })
+}
+
 fn random_action(edit rng: random.Rng) -> Action {
-  loudness = if rng.below(2) == 0 { 0 } else { 9 }
   match rng.below(50) {
-    0..=22 => :play(List.filled_by(rng.below(12), _ => u8(1 + rng.below(loudness + 1))))
+    0..=22 => :play(random_block(edit rng))
     23..=32 => :press(0)
     33..=38 => :press(rng.below(9))
     39..=42 => :double
