@@ -9,7 +9,7 @@ test "a retired number isn't reused while a mark still needs it" {
 
 type Action = acquire | retire(u8) | mark | rewind | give_up_oldest | clear
 type SmallSize = Int where 1 <= it <= 4
-data Saved { mark: Mark, in_use: List<Id> }
+data Saved { mark: Mark, in_use: List<Id>, pool: ProofOnly<Pool> }
 
 test "it agrees with plain lists of the numbers in use" (size: SmallSize, actions: List<Action>) {
   var pool = Pool.new(size), in_use = List<Id>(), saved = List<Saved>()
@@ -35,12 +35,12 @@ test "it agrees with plain lists of the numbers in use" (size: SmallSize, action
         pool.retire(in_use.remove(Int(pick) % in_use.size))
       }
       :mark => {
-        saved.push(Saved { mark: pool.now, in_use })
+        saved.push(Saved { mark: pool.now, in_use, pool: proof_only(pool) })
         held.push(in_use)
       }
       :rewind => if saved.pop() is some(state) {
         expect in_use.all(id => pool.is_newer(id, state.mark) != state.in_use.has(id))
-        pool.rewind(state.mark)
+        pool.rewind(state.mark, state.pool)
         in_use = state.in_use
         _ = held.pop()
       }

@@ -234,8 +234,8 @@ pub fn Tape.undo(edit self) {
   step = @history.pop() else panic("there's a step to undo")
   if @link_pool.is_newer(@head.link, step.before.links) { @head.link = @chain.original(@head.link) }
   if step.replaced is some(arc) { @chain.restore(arc) }
-  @link_pool.rewind(step.before.links)
-  @chunk_pool.rewind(step.before.chunks)
+  @link_pool.rewind(step.before.links, proof_only(@link_pool))
+  @chunk_pool.rewind(step.before.chunks, proof_only(@chunk_pool))
   @laps = step.laps_before
   @head.lap %= @laps
   @recorded_until = step.recorded_until_before
