@@ -5,12 +5,27 @@ import ./resident
 // A ring, which begins as silence. `next` is where the next sample goes, over the oldest.
 pub type Recent { samples: List<F32>, next: Size = 0 } where next < samples.size
 
+// The samples in the order that they were played.
+pub spec fn Recent.in_order(self) -> [F32] {
+  opaque
+
+  claim result.size == @samples.size
+
+  @samples[@next..] + @samples[..@next]
+}
+
 // Keeps at least `size` samples.
 pub fn Recent.new(size: Size) -> Recent {
+  claim result.in_order().size >= size
+  claim every sample in result.in_order() { sample == 0.0 }
+
   Recent { samples: resident.filled(max(size, 1), F32(0)) }
 }
 
 pub fn Recent.add(edit self, input: [F32]) {
+  claim never panics
+  claim identical(@in_order(), ((old self).in_order() + input)[input.size..])
+
   kept = input.last_items(@samples.size)
   before_end = min(kept.size, @samples.size - @next)
   @samples[@next..][..before_end].copy_from(kept[..before_end])
@@ -21,6 +36,8 @@ pub fn Recent.add(edit self, input: [F32]) {
 // Returns the newest samples in the order that they were played, as two runs.
 pub fn Recent.last(self, size: Size) -> ([F32], [F32]) {
   require size <= @samples.size
+  claim never panics
+  claim identical(result.0 + result.1, @in_order()[@samples.size - size..])
 
   newer = min(size, @next)
   (@samples.last_items(size - newer), @samples[@next - newer..@next])

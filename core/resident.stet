@@ -2,6 +2,7 @@
 // zeros as pages that don't exist yet, and find memory for each in the middle of an audio block.
 pub fn filled<T: Plain>(size: Size, value: T) -> List<T> {
   claim result.size == size
+  claim every item in result { identical(item, value) }
 
   var list = List<T>()
   list.reserve(size)

@@ -4,11 +4,11 @@
 // kept until the layer's undo step is dropped. A chunk that can be heard is never retired, so
 // dropping a step can't change the sound.
 
-import ./chain { Arc, Chain }
+import ./chain { Chain }
+import ./chunks { Chunks }
 import ./history { History, Marks, Step }
 import ./mix
 import ./pool { Id, Pool }
-import ./resident
 
 // A layer copies the links that it passes even where it's silent, so it can use more links than
 // chunks. They're small, so there are more of them.
@@ -18,7 +18,7 @@ type Positive = Size where it >= 1
 
 pub type Tape {
   chunk_size: Size,
-  samples: List<F32>,
+  chunks: Chunks,
   chunk_pool: Pool,
   link_pool: Pool,
   chain: Chain,
@@ -45,7 +45,7 @@ pub fn Tape.new(chunks: Size, chunk_size: Size, max_laps: Size, max_undo_steps: 
   with_spare = chunks + 1
   Tape {
     chunk_size,
-    samples: resident.filled(with_spare * chunk_size, F32(0)),
+    chunks: Chunks.new(with_spare, chunk_size),
     chunk_pool: Pool.new(with_spare),
     link_pool: Pool.new(chunks * links_per_chunk),
     chain: Chain.new(chunks * links_per_chunk, max_laps),
@@ -85,8 +85,7 @@ pub fn Tape.append(edit self, input: [F32]) {
     in_chunk = @phrase % @chunk_size
     if in_chunk == 0 { @add_link() }
     size = min(input.size - done, @chunk_size - in_chunk)
-    at = @start_of(@chunk_at(@head)) + in_chunk
-    @samples[at..at + size].copy_from(input[done..done + size])
+    @chunks.write(@chunk_at(@head), in_chunk, input[done..done + size])
     @phrase += size
     done += size
   }
@@ -172,8 +171,7 @@ fn Tape.add_in_chunk(edit self, input: [F32]) {
   if not @link_pool.is_newer(@head.link, @layer.links) { @copy_link() }
   if not mix.is_silent(input) {
     if not @chunk_pool.is_newer(@chunk_at(@head), @layer.chunks) { @copy_chunk() }
-    at = @sample_at(@head)
-    mix.add(edit @samples[at..at + input.size], input)
+    @chunks.add(@chunk_at(@head), @head.in_chunk, input)
   }
 
   @advance(input.size)
@@ -188,16 +186,14 @@ fn Tape.copy_link(edit self) {
   @head.link = link
 
   // The layer's own step is the last to be dropped, so any step that's newest is the layer's.
-  if edit @history.newest() is some(step) {
-    step.replaced = Arc { first: step.replaced?.first else original, last: original }
-  }
+  @history.add_replaced(original)
 }
 
 fn Tape.copy_chunk(edit self) {
   original = @chunk_at(@head)
   chunk = @acquire_chunk()
   size = @head.in_chunk + @left_in_chunk(@head)
-  @samples.copy_items(@start_of(original), @start_of(chunk), size)
+  @chunks.copy_start(original, chunk, size)
   @chain.set_chunk(@head.link, @head.lap, chunk)
   if not @chain.has_chunk(@head.link, original) { @chunk_pool.retire(original) }
 }
@@ -220,6 +216,7 @@ pub fn Tape.double(edit self, to_second_half: Bool) {
 }
 
 fn Tape.push_step(edit self) {
+  if @history.size == @history.capacity() { @history.drop_oldest() }
   @history.push(Step {
     before: @marks(),
     laps_before: @laps,
@@ -231,7 +228,7 @@ fn Tape.push_step(edit self) {
 pub fn Tape.undo(edit self) {
   require @undo_steps() > 0
 
-  step = @history.pop() else panic("there's a step to undo")
+  step = @history.pop()
   if @link_pool.is_newer(@head.link, step.before.links) { @head.link = @chain.original(@head.link) }
   if step.replaced is some(arc) { @chain.restore(arc) }
   @link_pool.rewind(step.before.links, proof_only(@link_pool))
@@ -279,11 +276,12 @@ pub fn Tape.copy_to(self, edit output: [F32]) {
   }
 }
 
-fn Tape.start_of(self, chunk: Id) -> Size { Int(chunk) * @chunk_size }
 fn Tape.chunk_at(self, head: Head) -> Id { @chain.chunk(head.link, head.lap) }
 fn Tape.position_of(self, head: Head) -> Size { head.lap * @phrase + head.in_phrase }
-fn Tape.sample_at(self, head: Head) -> Size { @start_of(@chunk_at(head)) + head.in_chunk }
-fn Tape.sound_at(self, head: Head, size: Size) -> [F32] { @samples[@sample_at(head)..][..size] }
+
+fn Tape.sound_at(self, head: Head, size: Size) -> [F32] {
+  @chunks.run(@chunk_at(head), head.in_chunk, size)
+}
 
 // The phrase's last chunk usually isn't full.
 fn Tape.left_in_chunk(self, head: Head) -> Positive {

@@ -46,3 +46,13 @@ test "the first take is kept bit for bit, and undo gives back every bit" {
   looper.undo()
   expect bits(audio_of(looper)) == bits(phrase)
 }
+
+test "a silent sample of a layer changes no bit, even beside a loud one" {
+  var looper = Looper(small)
+  looper.press()
+  _ = play_audio(edit looper, [-0.0, 0.25])
+  looper.press()
+  looper.press()
+  _ = play_audio(edit looper, [0.0, 0.5])
+  expect bits(audio_of(looper)) == bits([-0.0, 0.75])
+}

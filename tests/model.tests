@@ -163,7 +163,7 @@ fn Model.add(edit self, moment: Int, place: Int) {
     @changed.add(chunk)
   }
 
-  @now.sound[place] += @input[moment]
+  if @input[moment] != 0.0 { @now.sound[place] += @input[moment] }
   @now.has_input.grow_to(moment + 1, false)
   @now.has_input[moment] = true
 }

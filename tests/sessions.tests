@@ -35,9 +35,11 @@ fn check_session(settings: Settings, actions: [Action]) {
   }
 }
 
-// The two zeros count as one sound, and so do all NaNs.
+// Compares every bit, except that one NaN is as good as another.
 fn sounds_same(a: [F32], b: [F32]) -> Bool {
-  a.size == b.size and every i in 0..a.size { a[i] == b[i] or (a[i].is_nan() and b[i].is_nan()) }
+  a.size == b.size and every i in 0..a.size {
+    a[i].bits() == b[i].bits() or (a[i].is_nan() and b[i].is_nan())
+  }
 }
 
 fn refusal_of(call: fn() fails Refusal) -> Refusal? {
