@@ -9,6 +9,7 @@ import ./chunks { Chunks }
 import ./history { History, Marks, Step }
 import ./mix
 import ./pool { Id, Pool }
+import ./span { Span }
 
 // A layer copies the links that it passes even where it's silent, so it can use more links than
 // chunks. They're small, so there are more of them.
@@ -56,6 +57,7 @@ pub fn Tape.new(chunks: Size, chunk_size: Size, max_laps: Size, max_undo_steps: 
 pub fn Tape.clear(edit self) {
   @chunk_pool.clear()
   @link_pool.clear()
+  @chain.clear()
   @history.clear()
   @phrase = 0
   @laps = 1
@@ -94,7 +96,7 @@ pub fn Tape.append(edit self, input: [F32]) {
 fn Tape.add_link(edit self) {
   link = @acquire_link()
   chunk = @acquire_chunk()
-  @chain.insert(link, if @phrase == 0 { none } else { @head.link }, chunk)
+  @chain.append(link, if @phrase == 0 { none } else { @head.link }, chunk)
   @head.link = link
 }
 
@@ -120,7 +122,7 @@ fn Tape.remove_link(edit self) {
   @chunk_pool.retire(@chunk_at(@head))
   @link_pool.retire(link)
   @head.link = @chain.previous(link)
-  @chain.remove(link)
+  @chain.remove_last(link)
 }
 
 pub fn Tape.play(edit self, edit output: [F32]) {
@@ -181,7 +183,13 @@ fn Tape.add_in_chunk(edit self, input: [F32]) {
 fn Tape.copy_link(edit self) {
   original = @head.link
   link = @acquire_link()
-  @chain.replace(original, link, @laps, other => @link_pool.is_newer(other, @layer.links))
+  @chain.replace(
+    original,
+    proof_only(0),
+    link,
+    @laps,
+    other => @link_pool.is_newer(other, @layer.links),
+  )
   @link_pool.retire(original)
   @head.link = link
 
@@ -230,7 +238,7 @@ pub fn Tape.undo(edit self) {
 
   step = @history.pop()
   if @link_pool.is_newer(@head.link, step.before.links) { @head.link = @chain.original(@head.link) }
-  if step.replaced is some(arc) { @chain.restore(arc) }
+  @chain.restore(step.replaced, proof_only(@chain.order), proof_only(Span {}))
   @link_pool.rewind(step.before.links, proof_only(@link_pool))
   @chunk_pool.rewind(step.before.chunks, proof_only(@chunk_pool))
   @laps = step.laps_before
