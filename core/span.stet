@@ -20,3 +20,27 @@ pub spec fn Span.has(self, index: Int, size: Int) -> Bool {
 pub spec fn Span.last(self, size: Int) -> Int {
   if @first + @count > size { @first + @count - 1 - size } else { @first + @count - 1 }
 }
+
+// The place that a count of places from 0 comes to, going around as often as it takes.
+pub spec fn wrap(count: Int, size: Int) -> Int {
+  opaque
+
+  claim if size > 0 { 0 <= result < size }
+  claim if 0 <= count < size { result == count }
+  claim if size <= count < 2 * size { result == count - size }
+  claim if -size <= count < 0 { result == count + size }
+
+  if size > 0 { count.floor_mod(size) } else { 0 }
+}
+
+pub proof fn wraps_in_stages(count: Int, more: Int, size: Int) {
+  claim wrap(wrap(count, size) + more, size) == wrap(count + more, size)
+}
+
+pub proof fn wraps_on(start: Int, done: Int, more: Int, size: Int) {
+  claim every i in done..=done + more {
+    wrap(start + i, size) == wrap(wrap(start + done, size) + i - done, size)
+  } by {
+    wraps_in_stages(start + done, i - done, size)
+  }
+}

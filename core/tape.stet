@@ -4,12 +4,16 @@
 // kept until the layer's undo step is dropped. A chunk that can be heard is never retired, so
 // dropping a step can't change the sound.
 
+part tape_rules
+
 import ./chain { Chain }
 import ./chunks { Chunks }
+import ./counter
 import ./history { History, Marks, Step }
 import ./mix
 import ./pool { Id, Pool }
-import ./span { Span }
+import ./span { Span, wrap, wraps_on }
+import ./version { Place, Version, place_of }
 
 // A layer copies the links that it passes even where it's silent, so it can use more links than
 // chunks. They're small, so there are more of them.
@@ -36,12 +40,19 @@ pub type Tape {
   // the loop.
   time: Int = 0,
   recorded_until: Int = 0,
+  // The whole loop. The claims on `play` and `copy_to` show that this is what's heard.
+  pub readonly sound: ProofOnly<List<F32>> = proof_only([]),
+  homes: ProofOnly<List<Int>>,
 }
 
 // A place in the loop. `in_phrase` and `in_chunk` count samples from the start of each.
 data Head { link: Id = 0, lap: Size = 0, in_phrase: Size = 0, in_chunk: Size = 0 }
 
 pub fn Tape.new(chunks: Size, chunk_size: Size, max_laps: Size, max_undo_steps: Size) -> Tape {
+  require chunks >= 1
+  claim result.is_taking() and result.sound.size == 0
+  claim result.max_length() == chunks * chunk_size
+
   // The loop never fills the one spare chunk, so with no undo steps there's always room for a copy.
   with_spare = chunks + 1
   Tape {
@@ -51,10 +62,14 @@ pub fn Tape.new(chunks: Size, chunk_size: Size, max_laps: Size, max_undo_steps: 
     link_pool: Pool.new(chunks * links_per_chunk),
     chain: Chain.new(chunks * links_per_chunk, max_laps),
     history: History.new(max_undo_steps),
+    homes: proof_only(range_list(0, with_spare)),
   }
 }
 
 pub fn Tape.clear(edit self) {
+  proved require @version().has_valid_sizes() and @chunk_size == @chunks.chunk_size
+  claim @is_taking() and @sound.size == 0 and @has_same_memory(old self)
+
   @chunk_pool.clear()
   @link_pool.clear()
   @chain.clear()
@@ -64,6 +79,7 @@ pub fn Tape.clear(edit self) {
   @head = Head {}
   @time = 0
   @recorded_until = 0
+  @sound = proof_only([])
 }
 
 pub fn Tape.length(self) -> Size { @phrase * @laps }
@@ -76,59 +92,167 @@ pub fn Tape.used_chunks(self) -> Size {
 }
 
 // How much of the latest input isn't in the loop.
-pub fn Tape.unrecorded(self) -> Size { @time - @recorded_until }
+pub fn Tape.unrecorded(self) -> Int { @time - @recorded_until }
 
 // Adds to the first take. Until that's closed, the head stays on its last link.
 pub fn Tape.append(edit self, input: [F32]) {
   require input.size <= @max_length() - @phrase
+  proved require @is_taking()
+  claim never panics except [counter.overflow]
+  claim @is_taking() and @has_same_memory(old self)
+  claim identical(@sound, old @sound + input)
 
   var done = 0
   while done < input.size {
+    invariant 0 <= done <= input.size and @is_taking() and @has_same_memory(old self)
+    invariant identical(@sound, old @sound + input[..done])
+
     in_chunk = @phrase % @chunk_size
     if in_chunk == 0 { @add_link() }
     size = min(input.size - done, @chunk_size - in_chunk)
-    @chunks.write(@chunk_at(@head), in_chunk, input[done..done + size])
-    @phrase += size
+    @append_in_chunk(in_chunk, input[done..done + size])
     done += size
   }
 }
 
+// Adds input that fits in the last link's chunk, which has `in_chunk` samples so far.
+fn Tape.append_in_chunk(edit self, in_chunk: Size, input: [F32]) {
+  proved require @is_open() and input.size > 0 and in_chunk + input.size <= @chunk_size
+  proved require @phrase == (@chain.order.size - 1) * @chunk_size + in_chunk
+  claim never panics
+  claim @is_taking() and @has_same_memory(old self)
+  claim identical(@sound, old @sound + input)
+
+  spec before = @version()
+  @chunks.write(@chunk_at(@head), in_chunk, input)
+  @phrase += input.size
+  @sound = proof_only(@sound + input)
+  proof {
+    version.places_fit(before)
+    version.places_fit(@version())
+    version.first_lap(before.phrase, @phrase, @chunk_size)
+    place = Place { lap: 0, index: @chain.order.size - 1, offset: in_chunk }
+    version.places_run(before.phrase, place, input.size, @phrase, @chunk_size)
+    prove @version().has_valid_links()
+    prove @version().has_valid_chunks()
+    prove @version().holds_its_sound()
+  }
+}
+
 fn Tape.add_link(edit self) {
-  link = @acquire_link()
-  chunk = @acquire_chunk()
+  proved require @is_open() and @phrase == @chain.order.size * @chunk_size
+  proved require @chain.order.size + 1 < @chunk_pool.size
+  claim never panics except [counter.overflow]
+  claim @is_open() and @has_same_memory(old self)
+  claim @chain.order.size == old @chain.order.size + 1
+  claim identical(@sound, old @sound) and @phrase == old @phrase
+
+  spec before = @version()
+  proof version.has_a_spare_chunk(before)
+  link = @link_pool.acquire(@link_pool.now) else never
+  chunk = @chunk_pool.acquire(@chunk_pool.now) else never
   @chain.append(link, if @phrase == 0 { none } else { @head.link }, chunk)
   @head.link = link
+  @homes = proof_only(@homes.with_item_at(chunk, before.chain.order.size))
+  proof {
+    version.places_fit(before)
+    prove every index in 0..before.chain.order.size { @version().row(index) == before.row(index) }
+    prove @version().has_valid_links()
+    prove @version().has_valid_chunks()
+    prove @version().holds_its_sound()
+  }
 }
 
 // Ends the first take as of `late_by` samples ago, and puts the head where it would be by now.
 pub fn Tape.close(edit self, late_by: Size = 0) {
   require late_by < @phrase
+  proved require @is_taking()
+  claim never panics except [counter.overflow]
+  claim @is_looping() and @has_same_memory(old self) and @undo_steps() == 0
+  claim identical(@sound, (old @sound)[..old @sound.size - late_by])
+  claim @at() == wrap(late_by, @sound.size) and @unrecorded() == late_by
 
-  links = @phrase.ceil_div(@chunk_size)
-  @phrase -= late_by
-  for _ in @phrase.ceil_div(@chunk_size)..links { @remove_link() }
+  @shorten(late_by)
   @head = Head { link: @chain.next(@head.link) }
 
+  spec closed = self
   var left = late_by
   while left > 0 {
+    invariant left <= late_by and @is_looping() and @has_moved(closed, late_by - left)
+
     size = min(left, @left_in_chunk(@head))
+    proof span.wraps_in_stages(late_by - left, size, @sound.size)
     @advance(size)
     left -= size
   }
 }
 
+// Takes samples off the end of the first take.
+fn Tape.shorten(edit self, size: Size) {
+  proved require @is_taking() and size < @phrase
+  claim never panics
+  claim @is_taking() and @has_same_memory(old self)
+  claim identical(@sound, (old @sound)[..old @sound.size - size])
+
+  links = @phrase.ceil_div(@chunk_size)
+  @phrase -= size
+  @sound = proof_only(@sound[..@phrase])
+  proof {
+    version.first_lap(@phrase, old @phrase, @chunk_size)
+    prove @version().has_valid_links()
+    prove @version().has_valid_chunks()
+    prove @version().holds_its_sound()
+  }
+
+  spec cut = self
+  needed = @phrase.ceil_div(@chunk_size)
+  for count in needed..links {
+    invariant @is_open() and @chain.order.size == links - (count - needed)
+    invariant @has_same_memory(cut) and identical(@sound, cut.sound) and @phrase == cut.phrase
+
+    @remove_link()
+  }
+}
+
 fn Tape.remove_link(edit self) {
+  proved require @is_open() and 0 < @phrase <= (@chain.order.size - 1) * @chunk_size
+  claim never panics
+  claim @is_open() and @has_same_memory(old self)
+  claim @chain.order.size == old @chain.order.size - 1
+  claim identical(@sound, old @sound) and @phrase == old @phrase
+
+  spec before = @version()
   link = @head.link
   @chunk_pool.retire(@chunk_at(@head))
   @link_pool.retire(link)
   @head.link = @chain.previous(link)
   @chain.remove_last(link)
+  proof {
+    version.places_fit(@version())
+    prove every index in 0..@chain.order.size { @version().row(index) == before.row(index) }
+    prove @version().has_valid_links()
+    prove @version().has_valid_chunks()
+    prove @version().holds_its_sound()
+  }
 }
 
 pub fn Tape.play(edit self, edit output: [F32]) {
+  proved require @is_looping()
+  claim never panics except [counter.overflow]
+  claim @is_looping() and @has_moved(old self, output.size)
+  claim every i in 0..output.size {
+    identical(output[i], @sound[wrap(old @at() + i, @sound.size)])
+  }
+
   var done = 0
   while done < output.size {
+    invariant 0 <= done <= output.size and @is_looping() and @has_moved(old self, done)
+    invariant every i in 0..done {
+      identical(output[i], @sound[wrap(old @at() + i, @sound.size)])
+    }
+
     size = min(output.size - done, @left_in_chunk(@head))
+    proof wraps_on(old @at(), done, size, @sound.size)
     output[done..done + size].copy_from(@sound_at(@head, size))
     @advance(size)
     done += size
@@ -274,9 +398,22 @@ fn Tape.oldest_marks(self) -> Marks { @history.oldest()?.before else @marks() }
 // Copies the whole loop out, from its start.
 pub fn Tape.copy_to(self, edit output: [F32]) {
   require output.size == @length()
+  proved require @is_looping() or (@is_taking() and @sound.size == 0)
+  claim never panics
+  claim identical(output, @sound)
 
+  spec start = @at()
   var head = @head, done = 0
   while done < output.size {
+    invariant 0 <= done <= output.size
+    invariant output.size == 0
+      or (@is_head(head) and @position_of(head) == wrap(start + done, output.size))
+    invariant every i in 0..output.size {
+      if start <= i < start + done or i + output.size < start + done {
+        identical(output[i], @sound[i])
+      }
+    }
+
     size = min(output.size - done, @left_in_chunk(head))
     output[@position_of(head)..][..size].copy_from(@sound_at(head, size))
     head = @moved_on(head, size)
@@ -284,10 +421,21 @@ pub fn Tape.copy_to(self, edit output: [F32]) {
   }
 }
 
-fn Tape.chunk_at(self, head: Head) -> Id { @chain.chunk(head.link, head.lap) }
+fn Tape.chunk_at(self, head: Head) -> Id {
+  proved require head.link < @chain.size()
+
+  @chain.chunk(head.link, head.lap)
+}
+
 fn Tape.position_of(self, head: Head) -> Size { head.lap * @phrase + head.in_phrase }
 
 fn Tape.sound_at(self, head: Head, size: Size) -> [F32] {
+  proved require @is_closed() and @is_head(head) and size <= @left_in_chunk(head)
+  claim never panics
+  claim @position_of(head) + size <= @sound.size
+  claim identical(result, @sound[@position_of(head)..@position_of(head) + size])
+
+  proof version.places_run(@position_of(head), @place_at(head), size, @phrase, @chunk_size)
   @chunks.run(@chunk_at(head), head.in_chunk, size)
 }
 
@@ -297,8 +445,12 @@ fn Tape.left_in_chunk(self, head: Head) -> Positive {
 }
 
 fn Tape.advance(edit self, size: Size) {
+  proved require @is_closed() and @is_head(@head) and size <= @left_in_chunk(@head)
+  claim never panics except [counter.overflow]
+  claim @is_head(@head) and @has_moved(old self, size) and @time <= counter.limit
+
   @head = @moved_on(@head, size)
-  @time += size
+  @time = counter.add(@time, size)
 }
 
 fn Tape.move_back(edit self, size: Size) {
@@ -322,6 +474,12 @@ fn Tape.end_of_previous_chunk(self, head: Head) -> Head {
 
 fn Tape.moved_on(self, head: Head, size: Size) -> Head {
   require size <= @left_in_chunk(head)
+  proved require @is_closed() and @is_head(head)
+  claim never panics
+  claim @is_head(result)
+  claim @position_of(result) == wrap(@position_of(head) + size, @sound.size)
+  claim @index_of(result) == @index_of(head)
+    or @index_of(result) == span.after(@index_of(head), @chain.order.size)
 
   in_phrase = head.in_phrase + size
   if size < @left_in_chunk(head) {
