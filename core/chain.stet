@@ -228,14 +228,7 @@ pub fn Chain.restore(edit self, arc: Arc?, earlier: ProofOnly<List<Id>>, span: P
   }
 
   claim never panics
-  claim @order == earlier and @size() == (old self).size() and @max_laps == old @max_laps
-  claim every link: Id {
-    if link < @size() {
-      @row_of(link) == (old self).row_of(link)
-        and @original_of(link) == (old self).original_of(link)
-        and (earlier.has(link) or @links[link] == (old @links)[link])
-    }
-  }
+  claim @is_restored(old self, earlier)
 
   if arc is some(Arc { first, last }) {
     (previous, next) = (@previous(first), @next(last))
@@ -244,6 +237,20 @@ pub fn Chain.restore(edit self, arc: Arc?, earlier: ProofOnly<List<Id>>, span: P
   }
 
   @order = earlier
+}
+
+// Says that the circle is the earlier one, and that only the neighbors of its links have changed.
+pub spec fn Chain.is_restored(self, before: Chain, earlier: [Id]) -> Bool {
+  @order == earlier
+    and @size() == before.size()
+    and @max_laps == before.max_laps
+    and every link: Id {
+      if link < @size() {
+        @row_of(link) == before.row_of(link)
+          and @original_of(link) == before.original_of(link)
+          and (earlier.has(link) or @links[link] == before.links[link])
+      }
+    }
 }
 
 fn Chain.row(self, link: Id) -> edit [Id] { @chunks.chunk(link, @max_laps)[..@links[link].laps] }

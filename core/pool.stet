@@ -163,14 +163,19 @@ pub fn Pool.is_newer(self, id: Id, mark: Mark) -> Bool { @acquired_at[id] >= mar
 // `earlier` is the pool as it was at the mark.
 pub fn Pool.rewind(edit self, mark: Mark, earlier: ProofOnly<Pool>) {
   proved require @keeps(earlier) and earlier.now == mark
-  claim @now == mark and @keeps(earlier)
-  claim every id in 0..@size { @is_used(id) == earlier.is_used(id) }
-  claim every older: Pool {
-    if earlier.keeps(older) and (old self).keeps(older) { @keeps(older) }
-  }
+  claim @is_rewound(old self, earlier)
 
   @now = mark
   @turns = proof_only(earlier.turns)
+}
+
+pub spec fn Pool.is_rewound(self, before: Pool, earlier: Pool) -> Bool {
+  @now == earlier.now
+    and @keeps(earlier)
+    and (every id in 0..@size { @is_used(id) == earlier.is_used(id) })
+    and every older: Pool {
+      if earlier.keeps(older) and before.keeps(older) { @keeps(older) }
+    }
 }
 
 // Frees every number.

@@ -44,3 +44,8 @@ pub proof fn wraps_on(start: Int, done: Int, more: Int, size: Int) {
     wraps_in_stages(start + done, i - done, size)
   }
 }
+
+pub proof fn wraps_by_laps(lap: Int, in_lap: Int, lap_size: Int, laps: Int) {
+  require lap >= 0, 0 <= in_lap < lap_size, laps >= 1
+  claim wrap(lap * lap_size + in_lap, lap_size * laps) == lap % laps * lap_size + in_lap
+}

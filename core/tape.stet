@@ -13,6 +13,7 @@ import ./history { History, Marks, Step }
 import ./mix
 import ./pool { Id, Pool }
 import ./span { Span, wrap, wraps_on }
+import ./undo_rules { Saved, can_undo }
 import ./version { Place, Version, place_of }
 
 // A layer copies the links that it passes even where it's silent, so it can use more links than
@@ -42,7 +43,9 @@ pub type Tape {
   recorded_until: Int = 0,
   // The whole loop. The claims on `play` and `copy_to` show that this is what's heard.
   pub readonly sound: ProofOnly<List<F32>> = proof_only([]),
-  homes: ProofOnly<List<Int>>,
+  homes: ProofOnly<List<Size>>,
+  // For each undo step, the version that it goes back to.
+  saved: ProofOnly<List<Saved>> = proof_only([]),
 }
 
 // A place in the loop. `in_phrase` and `in_chunk` count samples from the start of each.
@@ -62,7 +65,7 @@ pub fn Tape.new(chunks: Size, chunk_size: Size, max_laps: Size, max_undo_steps: 
     link_pool: Pool.new(chunks * links_per_chunk),
     chain: Chain.new(chunks * links_per_chunk, max_laps),
     history: History.new(max_undo_steps),
-    homes: proof_only(range_list(0, with_spare)),
+    homes: proof_only(range_list(0, with_spare).map(_ => Size(0))),
   }
 }
 
@@ -80,6 +83,7 @@ pub fn Tape.clear(edit self) {
   @time = 0
   @recorded_until = 0
   @sound = proof_only([])
+  @saved = proof_only([])
 }
 
 pub fn Tape.length(self) -> Size { @phrase * @laps }
@@ -341,14 +345,39 @@ pub fn Tape.has_room_to_double(self) -> Bool {
 // layer.
 pub fn Tape.double(edit self, to_second_half: Bool) {
   require @has_laps_to_double(), @has_room_to_double()
+  proved require @is_looping()
+  claim never panics
+  claim @is_looping() and @has_same_memory(old self) and @has_saved(old self)
+  claim identical(@sound, old @sound + old @sound)
+  claim @at() == old @at() + if to_second_half { old @sound.size } else { 0 }
+  claim @time == old @time and @recorded_until == old @recorded_until
+
+  // No chunk is copied.
+  claim @chunk_pool.now == old @chunk_pool.now
 
   @push_step()
+  spec before = @version()
   if to_second_half { @head.lap += @laps }
   @laps *= 2
+  @sound = proof_only(@sound + @sound)
+  proof {
+    prove @phrase.round_up(@chunk_size) == @chain.order.size * @chunk_size
+    version.doubled_is_valid(before, @version())
+    undo_rules.can_undo_in_same_memory(before, @version(), @saved)
+  }
 }
 
 fn Tape.push_step(edit self) {
-  if @history.size == @history.capacity() { @history.drop_oldest() }
+  proved require @is_looping()
+  claim never panics
+  claim @is_looping() and @has_saved(old self) and @has_same_memory(old self)
+  claim identical(self, Tape { ..old self, history: @history, saved: @saved })
+  claim @saved[@saved.size - 1].replaced.count == 0
+  claim identical(@saved[@saved.size - 1].version, @version())
+
+  if @history.size == @history.capacity() { @drop_oldest_step() }
+  proof undo_rules.can_save(@version(), @saved, 0)
+  @saved = proof_only(@saved + [Saved { version: @version(), replaced: Span {} }])
   @history.push(Step {
     before: @marks(),
     laps_before: @laps,
@@ -359,15 +388,46 @@ fn Tape.push_step(edit self) {
 // Takes back the newest step, and leaves the head at the same place in the music.
 pub fn Tape.undo(edit self) {
   require @undo_steps() > 0
+  proved require @is_looping()
+  claim never panics
+  claim @is_looping() and @has_same_memory(old self) and @time == old @time
+  claim identical(@past() + [@snapshot()], old @past())
+  claim @at() == wrap(old @at(), @sound.size)
 
+  spec before = @version()
+  spec steps = @saved
+  spec newest = steps[steps.size - 1]
+  spec then = newest.version
+  prove then.is_valid() and undo_rules.keeps(before, newest) and undo_rules.follows(before, newest)
   step = @history.pop()
   if @link_pool.is_newer(@head.link, step.before.links) { @head.link = @chain.original(@head.link) }
-  @chain.restore(step.replaced, proof_only(@chain.order), proof_only(Span {}))
-  @link_pool.rewind(step.before.links, proof_only(@link_pool))
-  @chunk_pool.rewind(step.before.chunks, proof_only(@chunk_pool))
+  prove then.chain.order.get(@index_of(@head)) == @head.link
+  @chain.restore(step.replaced, proof_only(then.chain.order), proof_only(newest.replaced))
+  @link_pool.rewind(step.before.links, proof_only(then.link_pool))
+  @chunk_pool.rewind(step.before.chunks, proof_only(then.chunk_pool))
   @laps = step.laps_before
   @head.lap %= @laps
   @recorded_until = step.recorded_until_before
+
+  @sound = proof_only(then.sound)
+  @homes = proof_only(then.homes)
+  @saved = proof_only(steps[..steps.size - 1])
+  proof {
+    undo_rules.undone_is_valid(@version(), before, newest)
+    undo_rules.can_undo_further(@version(), before, steps)
+    span.wraps_by_laps(old @head.lap, @head.in_phrase, @phrase, @laps)
+  }
+}
+
+fn Tape.drop_oldest_step(edit self) {
+  proved require @has_good_steps() and @saved.size > 0
+  claim never panics
+  claim @has_good_steps() and identical(@saved, (old @saved)[1..]) and @has_same_memory(old self)
+  claim identical(self, Tape { ..old self, history: @history, saved: @saved })
+
+  proof undo_rules.can_drop_oldest(@version(), @saved)
+  @history.drop_oldest()
+  @saved = proof_only(@saved[1..])
 }
 
 // Drops as few of the oldest undo steps as will free a chunk.

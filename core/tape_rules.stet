@@ -23,6 +23,7 @@ spec fn Tape.is_open(self) -> Bool {
   @is_valid()
     and @laps == 1
     and @history.size == 0
+    and @saved.size == 0
     and (@chain.order.size == 0 or @chain.order.last() == @head.link)
     and @head == Head { link: @head.link }
     and @time == 0
@@ -38,7 +39,10 @@ spec fn Tape.is_closed(self) -> Bool { @is_valid() and @needs_every_link() and @
 
 // There's a loop to play.
 pub spec fn Tape.is_looping(self) -> Bool {
-  @is_closed() and @is_head(@head) and @recorded_until <= @time <= counter.limit
+  @is_closed()
+    and @is_head(@head)
+    and @has_good_steps()
+    and @recorded_until <= @time <= counter.limit
 }
 
 spec fn Tape.index_of(self, head: Head) -> Int { quotient(head.in_phrase, @chunk_size) }
@@ -75,4 +79,36 @@ pub spec fn Tape.has_moved(self, before: Tape, size: Int) -> Bool {
   identical(self, Tape { ..before, head: @head, time: @time })
     and @time == before.time + size
     and @at() == wrap(before.at() + size, @sound.size)
+}
+
+// Each undo step goes back to its saved version, which the memory still holds.
+spec fn Tape.has_good_steps(self) -> Bool {
+  @saved.size == @history.size
+    and (every k in 0..@saved.size { @saved[k].matches(@history.in_order()[k]) })
+    and can_undo(@version(), @saved)
+}
+
+// What an undo brings back: the loop, how much of the input it has, and the memory that it takes.
+pub spec data Snapshot { sound: [F32], recorded_until: Int, marks: Marks }
+
+spec fn snapshot_of(version: Version) -> Snapshot {
+  Snapshot {
+    sound: version.sound,
+    recorded_until: version.recorded_until,
+    marks: undo_rules.marks_of(version),
+  }
+}
+
+pub spec fn Tape.snapshot(self) -> Snapshot { snapshot_of(@version()) }
+
+// The snapshot from before each undo step, oldest first.
+pub spec fn Tape.past(self) -> [Snapshot] { @saved.map(saved => snapshot_of(saved.version)) }
+
+// The past once a step is added, which pushes out the oldest if there are too many.
+pub spec fn Tape.past_and_present(self) -> [Snapshot] {
+  (@past() + [@snapshot()])[if @saved.size == @history.capacity() { 1 } else { 0 }..]
+}
+
+pub spec fn Tape.has_saved(self, before: Tape) -> Bool {
+  identical(@past(), before.past_and_present())
 }

@@ -11,7 +11,7 @@ pub spec data Version {
   link_pool: Pool,
   chain: Chain,
   // For each chunk in use, the index in the circle of the link that plays it.
-  homes: [Int],
+  homes: [Size],
   sound: [F32],
   phrase: Int,
   laps: Int,
@@ -60,7 +60,7 @@ pub spec fn Version.has_valid_chunks(self) -> Bool {
   })
     and every chunk in 0..@homes.size {
       if @chunk_pool.is_used(chunk) {
-        0 <= @homes[chunk] < @chain.order.size and @row(@homes[chunk]).has(Id(chunk))
+        @homes[chunk] < @chain.order.size and @row(@homes[chunk]).has(Id(chunk))
       }
     }
 }
@@ -145,4 +145,43 @@ pub proof fn first_lap(shorter: Int, longer: Int, chunk_size: Int) {
   claim every position in 0..shorter {
     place_of(position, shorter, chunk_size) == place_of(position, longer, chunk_size)
   }
+}
+
+// Going around twice as often plays the same sound twice.
+pub proof fn doubled_is_valid(before: Version, now: Version) {
+  require before.is_valid(), 2 * before.laps <= before.chain.max_laps
+  require 2 * before.laps * before.chain.order.size < before.chunk_pool.size
+  require identical(now, Version {
+    ..before,
+    laps: 2 * before.laps,
+    sound: before.sound + before.sound,
+  })
+
+  claim now.is_valid()
+
+  prove every index in 0..now.chain.order.size { divides(now.row(index).size, now.laps) } by {
+    prove divides(before.row(index).size, before.laps)
+    row_repeats(before.row(index), before.laps, 0)
+  }
+
+  prove now.has_valid_links()
+  prove now.has_valid_chunks()
+
+  places_fit(before)
+  size = now.chunks.chunk_size
+  prove every position in before.sound.size..now.sound.size {
+    identical(now.sound[position], now.sample(place_of(position, now.phrase, size)))
+  } by {
+    place = place_of(position - before.sound.size, now.phrase, size)
+    places_run(position, Place { ..place, lap: place.lap + before.laps }, 1, now.phrase, size)
+    prove divides(before.row(place.index).size, before.laps)
+    row_repeats(before.row(place.index), before.laps, place.lap)
+  }
+
+  prove now.holds_its_sound()
+}
+
+proof fn row_repeats(row: [Id], laps: Int, lap: Int) {
+  require divides(row.size, laps), lap >= 0
+  claim on_lap(row, lap + laps) == on_lap(row, lap) and divides(row.size, 2 * laps)
 }
