@@ -1,9 +1,23 @@
 // The loops over samples.
 
+import ./span { wrap }
+
 // What a sample of the loop becomes when another is played over it. Silence changes no bit of it,
 // not even the sign of a zero, so it makes no difference whether a silent stretch is skipped.
 pub spec fn mixed(sample: F32, played: F32) -> F32 {
   if played == 0.0 { sample } else { sample + played }
+}
+
+// The loop once some input has been played over it from `start`. Each sample of the input goes in
+// once, one place after the last, and the loop's end leads back to its start.
+pub spec fn layered(sound: [F32], start: Int, input: [F32]) -> [F32] {
+  claim result.size == sound.size
+
+  if input.size == 0 or sound.size == 0 { return sound }
+  last = input.size - 1
+  so_far = layered(sound, start, input[..last])
+  place = wrap(start + last, sound.size)
+  so_far.with_item_at(place, mixed(so_far[place], input[last]))
 }
 
 pub fn is_silent(samples: [F32]) -> Bool {
@@ -18,5 +32,39 @@ pub simd fn add(edit samples: [F32], input: [F32]) {
 
   for i in 0..samples.size {
     samples[i] = if input[i] == 0.0 { samples[i] } else { samples[i] + input[i] }
+  }
+}
+
+// Input that doesn't pass the loop's end is added to one run of it.
+pub proof fn layer_within_a_pass(sound: [F32], start: Int, input: [F32]) {
+  require 0 <= start, start + input.size <= sound.size
+  claim every place in 0..sound.size {
+    identical(
+      layered(sound, start, input)[place],
+      if start <= place < start + input.size {
+        mixed(sound[place], input[place - start])
+      } else {
+        sound[place]
+      },
+    )
+  }
+
+  if input.size > 0 { layer_within_a_pass(sound, start, input[..input.size - 1]) }
+}
+
+// It makes no difference how the input is cut into blocks.
+pub proof fn layer_in_parts(sound: [F32], start: Int, first: [F32], second: [F32]) {
+  claim identical(
+    layered(sound, start, first + second),
+    layered(layered(sound, start, first), wrap(start + first.size, sound.size), second),
+  )
+
+  if second.size > 0 {
+    layer_in_parts(sound, start, first, second[..second.size - 1])
+    span.wraps_in_stages(start + first.size, second.size - 1, sound.size)
+    prove identical(
+      (first + second)[..first.size + second.size - 1],
+      first + second[..second.size - 1],
+    )
   }
 }

@@ -124,6 +124,20 @@ pub spec fn Pool.has_acquired(self, before: Pool, id: Int) -> Bool {
     }
 }
 
+// Says that one number has been acquired, and no other retired but `retired`.
+pub spec fn Pool.has_exchanged(self, before: Pool, id: Int, retired: Int) -> Bool {
+  @size == before.size
+    and @now.acquired == before.now.acquired + 1
+    and @is_used(id)
+    and not before.is_used(id)
+    and @birth(id) == before.now.acquired
+    and every other in 0..@size {
+      other == id
+        or (@is_used(other) == (other != retired and before.is_used(other))
+          and @birth(other) == before.birth(other))
+    }
+}
+
 // Ends the use of a number. It becomes free once every earlier mark has been given up.
 pub fn Pool.retire(edit self, id: Id) {
   proved require @is_used(id)
