@@ -36,6 +36,43 @@ pub spec fn is_layer(now: Version, steps: [Saved], layer: Marks) -> Bool {
     }
 }
 
+// A layer that begins now owns nothing yet.
+pub proof fn begins_with_nothing(now: Version, steps: [Saved]) {
+  require now.is_valid(), can_undo(now, steps)
+  require steps.size > 0, identical(steps[steps.size - 1].version, now)
+  claim is_layer(now, steps, undo_rules.marks_of(now))
+
+  prove every index in 0..now.chain.order.size {
+    now.link_pool.is_used(now.chain.order[index])
+      and every chunk in now.row(index) { now.chunk_pool.is_used(chunk) }
+  }
+
+  prove owns_newer(now, undo_rules.marks_of(now))
+}
+
+// The links that the layer owns are just those that its step has replaced.
+pub proof fn replaced_links_are_newer(now: Version, steps: [Saved], layer: Marks) {
+  require can_undo(now, steps), steps.size > 0
+
+  spec newest = steps[steps.size - 1]
+  spec order = newest.version.chain.order
+
+  require undo_rules.marks_of(newest.version) == layer
+
+  claim every index in 0..order.size {
+    link = now.chain.order[index]
+    if newest.replaced.has(index, order.size) {
+      now.link_pool.birth(link) >= layer.links.acquired
+        and now.chain.original_of(link) == order[index]
+    } else {
+      now.link_pool.birth(link) < layer.links.acquired and link == order[index]
+    }
+  }
+
+  prove newest.version.is_valid() and keeps(now, newest)
+  prove every index in 0..order.size { newest.version.link_pool.is_used(order[index]) }
+}
+
 // The newest step's arc already has the link at `index`, or can grow by it.
 pub spec fn can_reach(steps: [Saved], index: Int, size: Int) -> Bool {
   newest = steps.last() else return true

@@ -20,6 +20,13 @@ pub spec fn layered(sound: [F32], start: Int, input: [F32]) -> [F32] {
   so_far.with_item_at(place, mixed(so_far[place], input[last]))
 }
 
+// What's heard at one sample of that input: the loop, with all that was played before that sample.
+pub spec fn heard(sound: [F32], start: Int, input: [F32], at: Int) -> F32 {
+  opaque
+  if not 0 <= at <= input.size { return 0.0 }
+  layered(sound, start, input[..at]).get(wrap(start + at, sound.size)) else 0.0
+}
+
 pub fn is_silent(samples: [F32]) -> Bool {
   claim result == every sample in samples { sample == 0.0 }
 
@@ -66,5 +73,27 @@ pub proof fn layer_in_parts(sound: [F32], start: Int, first: [F32], second: [F32
       (first + second)[..first.size + second.size - 1],
       first + second[..second.size - 1],
     )
+  }
+}
+
+pub proof fn silence_adds_nothing(sound: [F32], start: Int, input: [F32]) {
+  require every sample in input { sample == 0.0 }
+  claim identical(layered(sound, start, input), sound)
+}
+
+// Until the loop's end, nothing is heard of what's being played.
+pub proof fn heard_within_a_pass(sound: [F32], start: Int, input: [F32], done: Int, size: Int) {
+  spec so_far = layered(sound, start, input[..done])
+  spec place = wrap(start + done, sound.size)
+
+  require 0 <= done, 0 <= size, done + size <= input.size, place + size <= sound.size
+
+  claim every at in done..done + size {
+    identical(heard(sound, start, input, at), so_far[place + at - done])
+  } by {
+    layer_in_parts(sound, start, input[..done], input[done..at])
+    prove identical(input[..done] + input[done..at], input[..at])
+    layer_within_a_pass(so_far, place, input[done..at])
+    span.wraps_in_stages(start + done, at - done, sound.size)
   }
 }

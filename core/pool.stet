@@ -90,7 +90,8 @@ pub fn Pool.acquire(edit self, oldest: Mark) -> Id? {
   claim never panics except [counter.overflow]
   claim (result is none) == (old @now.acquired == @size + oldest.retired)
   claim if result is none { identical(self, old self) }
-  claim if result is some(id) { @has_acquired(old self, id) }
+  claim if result is some(id) { @has_exchanged(old self, id, -1) }
+  claim @now.retired == old @now.retired
 
   // No state that can be gone back to was using the number, and they all still can be.
   claim if result is some(id) {
@@ -109,19 +110,6 @@ pub fn Pool.acquire(edit self, oldest: Mark) -> Id? {
   @now.acquired = counter.add(turn, 1)
   @turns = proof_only(@turns.with_item_at(id, not_queued))
   id
-}
-
-pub spec fn Pool.has_acquired(self, before: Pool, id: Int) -> Bool {
-  @size == before.size
-    and @now.acquired == before.now.acquired + 1
-    and @now.retired == before.now.retired
-    and @is_used(id)
-    and not before.is_used(id)
-    and @birth(id) == before.now.acquired
-    and every other in 0..@size {
-      other == id
-        or (@is_used(other) == before.is_used(other) and @birth(other) == before.birth(other))
-    }
 }
 
 // Says that one number has been acquired, and no other retired but `retired`.

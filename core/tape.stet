@@ -10,7 +10,8 @@ import ./chain { Chain }
 import ./chunks { Chunks }
 import ./counter
 import ./history { History, Marks, Step }
-import ./mix
+import ./layer_rules
+import ./mix { heard, layered }
 import ./pool { Id, Pool }
 import ./span { Span, wrap, wraps_on }
 import ./undo_rules { Saved, can_undo }
@@ -70,7 +71,7 @@ pub fn Tape.new(chunks: Size, chunk_size: Size, max_laps: Size, max_undo_steps: 
 }
 
 pub fn Tape.clear(edit self) {
-  proved require @version().has_valid_sizes() and @chunk_size == @chunks.chunk_size
+  proved require @has_valid_sizes()
   claim @is_taking() and @sound.size == 0 and @has_same_memory(old self)
 
   @chunk_pool.clear()
@@ -86,8 +87,23 @@ pub fn Tape.clear(edit self) {
   @saved = proof_only([])
 }
 
-pub fn Tape.length(self) -> Size { @phrase * @laps }
-pub fn Tape.position(self) -> Size { @position_of(@head) }
+pub fn Tape.length(self) -> Size {
+  proved require @has_valid_sizes()
+  claim result == @sound.size
+
+  proof version.sound_fits(@version())
+  @phrase * @laps
+}
+
+pub fn Tape.position(self) -> Size {
+  proved require @is_taking() or @is_looping()
+  claim never panics
+  claim result == @at() and (result == 0 or result < @sound.size)
+
+  proof version.sound_fits(@version())
+  @position_of(@head)
+}
+
 pub fn Tape.max_length(self) -> Size { (@chunk_pool.size - 1) * @chunk_size }
 pub fn Tape.undo_steps(self) -> Size { @history.size }
 
@@ -267,18 +283,32 @@ pub fn Tape.play(edit self, edit output: [F32]) {
 // and `overdub` may move the head, since the links that it replaces have to form one arc.
 pub fn Tape.begin_layer(edit self, samples_ago: Size = 0) {
   require samples_ago <= @unrecorded()
+  proved require @is_looping()
+  claim never panics
+  claim @is_layering() and @has_same_memory(old self) and @has_saved(old self)
+  claim identical(@snapshot(), old @snapshot()) and @is_ahead_by(old self, -samples_ago)
 
-  @layer = @marks()
   @push_step()
   @move_back(samples_ago)
+  @layer = @marks()
+  proof layer_rules.begins_with_nothing(@version(), @saved)
 }
 
 // Adds input from before the press that began the layer.
 pub fn Tape.catch_up(edit self, input: [F32]) {
+  proved require @is_layering()
+  claim never panics except [counter.overflow]
+  claim @has_layered(old self, input)
+
   var done = 0
   while done < input.size {
+    invariant 0 <= done <= input.size and @has_layered(old self, input[..done])
+
     size = min(input.size - done, @left_in_chunk(@head))
+    spec so_far = self
     @add_in_chunk(input[done..done + size])
+    proof layers_on(old self, so_far, self, input[..done], input[done..done + size])
+    prove identical(input[..done] + input[done..done + size], input[..done + size])
     done += size
   }
 }
@@ -286,34 +316,95 @@ pub fn Tape.catch_up(edit self, input: [F32]) {
 // Plays the loop, and then adds the input to what was played.
 pub fn Tape.overdub(edit self, input: [F32], edit output: [F32]) {
   require output.size == input.size
+  proved require @is_layering()
+  claim never panics except [counter.overflow]
+  claim @has_layered(old self, input)
+  claim every i in 0..input.size { identical(output[i], heard(old @sound, old @at(), input, i)) }
 
   var done = 0
   while done < input.size {
+    invariant 0 <= done <= input.size and @has_layered(old self, input[..done])
+    invariant every i in 0..done { identical(output[i], heard(old @sound, old @at(), input, i)) }
+
     size = min(input.size - done, @left_in_chunk(@head))
     output[done..done + size].copy_from(@sound_at(@head, size))
+    proof mix.heard_within_a_pass(old @sound, old @at(), input, done, size)
+    spec so_far = self
     @add_in_chunk(input[done..done + size])
+    proof layers_on(old self, so_far, self, input[..done], input[done..done + size])
+    prove identical(input[..done] + input[done..done + size], input[..done + size])
     done += size
   }
 }
 
 // Adds input that fits in the head's chunk, and moves the head past it.
 fn Tape.add_in_chunk(edit self, input: [F32]) {
+  proved require @is_layering() and 1 <= input.size <= @left_in_chunk(@head)
+  claim never panics except [counter.overflow]
+  claim @has_layered(old self, input)
+
   if not @link_pool.is_newer(@head.link, @layer.links) { @copy_link() }
   if not mix.is_silent(input) {
     if not @chunk_pool.is_newer(@chunk_at(@head), @layer.chunks) { @copy_chunk() }
-    @chunks.add(@chunk_at(@head), @head.in_chunk, input)
+    @add_in_own_chunk(input)
+  } else {
+    proof mix.silence_adds_nothing(@sound, @at(), input)
   }
 
-  @advance(input.size)
+  @pass_recorded(input.size)
+}
+
+fn Tape.add_in_own_chunk(edit self, input: [F32]) {
+  proved require @is_layering() and input.size <= @left_in_chunk(@head) and @owns_head_chunk()
+  claim never panics
+  claim @is_layering() and identical(self, Tape { ..old self, chunks: @chunks, sound: @sound })
+  claim identical(@sound, layered(old @sound, @at(), input))
+
+  chunk = @chunk_at(@head)
+  spec before = @version()
+  @chunks.add(chunk, @head.in_chunk, input)
+  @sound = proof_only(layered(@sound, @at(), input))
+  proof {
+    layer_rules.added_is_valid(@version(), before, @place_at(@head), input, @layer)
+    layer_rules.can_undo_edit(@version(), before, @saved, @head.link, chunk)
+  }
+}
+
+// Moves the head past input that's now in the loop.
+fn Tape.pass_recorded(edit self, size: Size) {
+  proved require @is_layering() and size <= @left_in_chunk(@head) and @owns_head_link()
+  claim never panics except [counter.overflow]
+  claim @is_layering() and @is_ahead_by(old self, size) and @recorded_until == @time
+  claim identical(self, Tape { ..old self, head: @head, time: @time, recorded_until: @time })
+
+  spec before = @version()
+  proof if @saved.size > 0 { layer_rules.replaced_links_are_newer(before, @saved, @layer) }
+  @advance(size)
   @recorded_until = @time
+  proof {
+    undo_rules.can_undo_in_same_memory(before, @version(), @saved)
+    prove @version().has_valid_links()
+    prove @version().has_valid_chunks()
+    prove @version().holds_its_sound()
+    prove layer_rules.owns_newer(@version(), @layer)
+  }
 }
 
 fn Tape.copy_link(edit self) {
+  proved require @is_layering() and not @owns_head_link()
+  claim never panics except [counter.overflow]
+  claim @is_layering() and @owns_head_link() and @has_only_copied(old self)
+  claim @chunk_pool.now == old @chunk_pool.now
+
+  spec before = @version()
+  spec index = @index_of(@head)
+  prove every other in 0..@chain.order.size { @link_pool.is_used(@chain.order[other]) }
   original = @head.link
   link = @acquire_link()
+  spec steps = @saved
   @chain.replace(
     original,
-    proof_only(0),
+    proof_only(index),
     link,
     @laps,
     other => @link_pool.is_newer(other, @layer.links),
@@ -323,15 +414,44 @@ fn Tape.copy_link(edit self) {
 
   // The layer's own step is the last to be dropped, so any step that's newest is the layer's.
   @history.add_replaced(original)
+  @saved = proof_only(layer_rules.with_replaced(@saved, index))
+  proof {
+    prove layer_rules.has_copied_link(@version(), before, index, link)
+    layer_rules.copied_link_is_valid(@version(), before, index, link, @layer)
+    if steps.size > 0 {
+      newest = steps[steps.size - 1]
+      layer_rules.replaced_links_are_newer(before, steps, @layer)
+      prove @chain.joins(newest.version.chain.order, index)
+      layer_rules.can_undo_copied_link(@version(), before, steps, index, link)
+      prove @saved[steps.size - 1].matches(@history.in_order()[steps.size - 1])
+    }
+
+    prove @has_good_steps()
+    prove identical(@past(), steps.map(saved => snapshot_of(saved.version)))
+  }
 }
 
 fn Tape.copy_chunk(edit self) {
+  proved require @is_layering() and @owns_head_link()
+  claim never panics except [counter.overflow]
+  claim @is_layering() and @owns_head_link() and @owns_head_chunk() and @has_only_copied(old self)
+
+  spec before = @version()
+  spec place = @place_at(@head)
   original = @chunk_at(@head)
+  prove before.row(place.index).size == @laps and @chunk_pool.is_used(original)
   chunk = @acquire_chunk()
   size = @head.in_chunk + @left_in_chunk(@head)
   @chunks.copy_start(original, chunk, size)
   @chain.set_chunk(@head.link, @head.lap, chunk)
   if not @chain.has_chunk(@head.link, original) { @chunk_pool.retire(original) }
+
+  @homes = proof_only(@homes.with_item_at(chunk, place.index))
+  proof {
+    prove layer_rules.has_copied_chunk(@version(), before, place, chunk)
+    layer_rules.copied_chunk_is_valid(@version(), before, place, chunk, @layer)
+    layer_rules.can_undo_edit(@version(), before, @saved, @head.link, chunk)
+  }
 }
 
 pub fn Tape.has_laps_to_double(self) -> Bool { 2 * @laps <= @chain.max_laps }
@@ -432,21 +552,50 @@ fn Tape.drop_oldest_step(edit self) {
 
 // Drops as few of the oldest undo steps as will free a chunk.
 fn Tape.acquire_chunk(edit self) -> Id {
+  proved require @is_valid() and @has_good_steps()
+  claim never panics except [counter.overflow]
+  claim @chunk_pool.has_exchanged(old @chunk_pool, result, -1)
+  claim @chunk_pool.now.retired == old @chunk_pool.now.retired
+  claim every k in 0..@saved.size { @chunk_pool.keeps(@saved[k].version.chunk_pool) }
+  claim Tape { ..self, chunk_pool: old @chunk_pool }.has_only_dropped(old self)
+  claim @has_only_made_room(old self)
+
+  proof version.has_a_spare_chunk(@version())
   loop {
+    invariant @has_only_dropped(old self)
+    invariant @saved.size == old @saved.size
+      or @chunk_pool.now.acquired
+        == @chunk_pool.size
+          + (old @saved)[old @saved.size - @saved.size - 1].version.chunk_pool.now.retired
     decreases @history.size
 
+    proof undo_rules.oldest_comes_first(@version(), @saved)
     if @chunk_pool.acquire(@oldest_marks().chunks) is some(chunk) { return chunk }
-    @history.drop_oldest()
+    @drop_oldest_step()
   }
 }
 
 // Drops as few of the oldest undo steps as will free a link.
 fn Tape.acquire_link(edit self) -> Id {
+  proved require @is_valid() and @has_good_steps()
+  claim never panics except [counter.overflow]
+  claim @link_pool.has_exchanged(old @link_pool, result, -1)
+  claim @link_pool.now.retired == old @link_pool.now.retired
+  claim every k in 0..@saved.size { @link_pool.keeps(@saved[k].version.link_pool) }
+  claim Tape { ..self, link_pool: old @link_pool }.has_only_dropped(old self)
+  claim @has_only_made_room(old self)
+
   loop {
+    invariant @has_only_dropped(old self)
+    invariant @saved.size == old @saved.size
+      or @link_pool.now.acquired
+        == @link_pool.size
+          + (old @saved)[old @saved.size - @saved.size - 1].version.link_pool.now.retired
     decreases @history.size
 
+    proof undo_rules.oldest_comes_first(@version(), @saved)
     if @link_pool.acquire(@oldest_marks().links) is some(link) { return link }
-    @history.drop_oldest()
+    @drop_oldest_step()
   }
 }
 
@@ -508,24 +657,40 @@ fn Tape.advance(edit self, size: Size) {
   proved require @is_closed() and @is_head(@head) and size <= @left_in_chunk(@head)
   claim never panics except [counter.overflow]
   claim @is_head(@head) and @has_moved(old self, size) and @time <= counter.limit
+  claim @is_in_same_or_next_link(@head, old @head)
 
   @head = @moved_on(@head, size)
   @time = counter.add(@time, size)
 }
 
 fn Tape.move_back(edit self, size: Size) {
+  proved require @is_looping() and size <= @time
+  claim never panics
+  claim @is_head(@head) and @has_moved(old self, -size)
+
   var left = size
   while left > @head.in_chunk {
+    invariant left <= size and @is_head(@head) and identical(self, Tape { ..old self, head: @head })
+    invariant @at() == wrap(old @at() - (size - left), @sound.size)
+
+    proof span.wraps_in_stages(old @at() - (size - left), -@head.in_chunk - 1, @sound.size)
     left -= @head.in_chunk + 1
     @head = @end_of_previous_chunk(@head)
   }
 
+  proof span.wraps_in_stages(old @at() - (size - left), -left, @sound.size)
   @head.in_chunk -= left
   @head.in_phrase -= left
   @time -= size
 }
 
 fn Tape.end_of_previous_chunk(self, head: Head) -> Head {
+  proved require @is_closed() and @is_head(head)
+  claim never panics
+  claim @is_head(result)
+  claim @position_of(result) == wrap(@position_of(head) - head.in_chunk - 1, @sound.size)
+
+  proof version.sound_fits(@version())
   position = (@position_of(head) - head.in_chunk - 1).floor_mod(@length())
   in_phrase = position % @phrase
   link = @chain.previous(head.link)
@@ -538,8 +703,7 @@ fn Tape.moved_on(self, head: Head, size: Size) -> Head {
   claim never panics
   claim @is_head(result)
   claim @position_of(result) == wrap(@position_of(head) + size, @sound.size)
-  claim @index_of(result) == @index_of(head)
-    or @index_of(result) == span.after(@index_of(head), @chain.order.size)
+  claim @is_in_same_or_next_link(result, head)
 
   in_phrase = head.in_phrase + size
   if size < @left_in_chunk(head) {

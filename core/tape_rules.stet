@@ -16,6 +16,10 @@ spec fn Tape.version(self) -> Version {
   }
 }
 
+pub spec fn Tape.has_valid_sizes(self) -> Bool {
+  @chunk_size == @chunks.chunk_size and @version().has_valid_sizes()
+}
+
 spec fn Tape.is_valid(self) -> Bool { @chunk_size == @chunks.chunk_size and @version().is_valid() }
 
 // The first take isn't closed, and may have more links than it needs.
@@ -67,6 +71,7 @@ spec fn Tape.is_head(self, head: Head) -> Bool {
 pub spec fn Tape.has_same_memory(self, before: Tape) -> Bool {
   @chunk_size == before.chunk_size
     and @chunk_pool.size == before.chunk_pool.size
+    and @link_pool.size == before.link_pool.size
     and @chain.max_laps == before.chain.max_laps
     and @history.capacity() == before.history.capacity()
 }
@@ -74,11 +79,19 @@ pub spec fn Tape.has_same_memory(self, before: Tape) -> Bool {
 // Where the head is in the loop.
 pub spec fn Tape.at(self) -> Int { @head.lap * @phrase + @head.in_phrase }
 
-// Time has passed, the head has kept up with it, and nothing else has changed.
+// Some time has passed, and the head has kept up with it.
+pub spec fn Tape.is_ahead_by(self, before: Tape, size: Int) -> Bool {
+  @time == before.time + size and @at() == wrap(before.at() + size, @sound.size)
+}
+
+// The head has moved, and nothing else has changed.
 pub spec fn Tape.has_moved(self, before: Tape, size: Int) -> Bool {
-  identical(self, Tape { ..before, head: @head, time: @time })
-    and @time == before.time + size
-    and @at() == wrap(before.at() + size, @sound.size)
+  @is_ahead_by(before, size) and identical(self, Tape { ..before, head: @head, time: @time })
+}
+
+spec fn Tape.is_in_same_or_next_link(self, head: Head, before: Head) -> Bool {
+  @index_of(head) == @index_of(before)
+    or @index_of(head) == span.after(@index_of(before), @chain.order.size)
 }
 
 // Each undo step goes back to its saved version, which the memory still holds.
@@ -111,4 +124,74 @@ pub spec fn Tape.past_and_present(self) -> [Snapshot] {
 
 pub spec fn Tape.has_saved(self, before: Tape) -> Bool {
   identical(@past(), before.past_and_present())
+}
+
+// Some of the oldest steps may be gone, and nothing else has changed.
+spec fn Tape.has_only_dropped(self, before: Tape) -> Bool {
+  @has_good_steps()
+    and @has_same_memory(before)
+    and identical(self, Tape { ..before, history: @history, saved: @saved })
+    and @saved.size <= before.saved.size
+    and identical(@saved, before.saved[before.saved.size - @saved.size..])
+}
+
+// Only the oldest undo steps have gone, and only if the newest of those no longer fits.
+pub spec fn Tape.has_only_made_room(self, before: Tape) -> Bool {
+  dropped = before.past().size - @past().size
+  dropped >= 0
+    and identical(@past(), before.past()[dropped..])
+    and (dropped == 0 or not @has_room_for(before.past()[dropped - 1]))
+    and @chunk_pool.now.acquired >= before.chunk_pool.now.acquired
+    and @link_pool.now.acquired >= before.link_pool.now.acquired
+}
+
+// Says that the memory could hold every chunk and link that's been in use since the snapshot.
+pub spec fn Tape.has_room_for(self, snapshot: Snapshot) -> Bool {
+  @chunk_pool.now.acquired - snapshot.marks.chunks.retired <= @chunk_pool.size
+    and @link_pool.now.acquired - snapshot.marks.links.retired <= @link_pool.size
+}
+
+// A layer is being recorded.
+pub spec fn Tape.is_layering(self) -> Bool {
+  @is_looping()
+    and layer_rules.is_layer(@version(), @saved, @layer)
+    and layer_rules.can_reach(@saved, @index_of(@head), @chain.order.size)
+}
+
+spec fn Tape.owns_head_link(self) -> Bool { @link_pool.birth(@head.link) >= @layer.links.acquired }
+
+spec fn Tape.owns_head_chunk(self) -> Bool {
+  @owns_head_link()
+    and @chunk_pool.birth(chain.on_lap(@chain.row_of(@head.link), @head.lap))
+      >= @layer.chunks.acquired
+}
+
+// The loop may be kept in other links and chunks, but it sounds the same.
+spec fn Tape.has_only_copied(self, before: Tape) -> Bool {
+  @has_same_memory(before)
+    and @has_only_made_room(before)
+    and identical(@sound, before.sound)
+    and @phrase == before.phrase
+    and @head == Head { ..before.head, link: @head.link }
+    and @time == before.time
+    and @recorded_until == before.recorded_until
+}
+
+// The input has been added to the loop at the head, whatever that cost in undo steps.
+pub spec fn Tape.has_layered(self, before: Tape, input: [F32]) -> Bool {
+  @is_layering()
+    and @has_same_memory(before)
+    and @has_only_made_room(before)
+    and identical(@sound, layered(before.sound, before.at(), input))
+    and @is_ahead_by(before, input.size)
+    and @recorded_until == (if input.size == 0 { before.recorded_until } else { @time })
+    and (@chunk_pool.now == before.chunk_pool.now or any sample in input { sample != 0.0 })
+}
+
+pub proof fn layers_on(before: Tape, between: Tape, after: Tape, first: [F32], second: [F32]) {
+  require between.has_layered(before, first), after.has_layered(between, second)
+  claim after.has_layered(before, first + second)
+
+  mix.layer_in_parts(before.sound, before.at(), first, second)
+  span.wraps_in_stages(before.at() + first.size, second.size, before.sound.size)
 }

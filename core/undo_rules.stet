@@ -186,3 +186,11 @@ pub proof fn can_undo_further(now: Version, before: Version, steps: [Saved]) {
     prove follows(now, older[older.size - 1])
   }
 }
+
+pub proof fn oldest_comes_first(now: Version, steps: [Saved]) {
+  require can_undo(now, steps)
+  claim every k in 0..steps.size {
+    steps[0].version.chunk_pool.now.retired <= steps[k].version.chunk_pool.now.retired
+      and steps[0].version.link_pool.now.retired <= steps[k].version.link_pool.now.retired
+  }
+}

@@ -88,6 +88,12 @@ pub spec fn place_of(position: Int, phrase: Int, chunk_size: Int) -> Place {
   Place { lap: position / phrase, index: in_phrase / chunk_size, offset: in_phrase % chunk_size }
 }
 
+// The loop would fit in the memory with no chunk shared, and one to spare.
+pub proof fn sound_fits(version: Version) {
+  require version.has_valid_sizes()
+  claim version.sound.size <= (version.chunks.count - 1) * version.chunks.chunk_size
+}
+
 // Each position has a place, which is one that the loop has.
 pub proof fn places_fit(version: Version) {
   require version.has_valid_sizes()
