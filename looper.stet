@@ -6,9 +6,14 @@
 
 pub module
 
+part rules
+
+import ./core/counter
+import ./core/mix { heard, layered }
 import ./core/recent { Recent }
 import ./core/snap
-import ./core/tape { Tape, links_per_chunk }
+import ./core/span { wrap }
+import ./core/tape { Snapshot, Tape, links_per_chunk, newest }
 
 // Links and chunks have 32-bit numbers, and there are several links for each chunk.
 const max_chunks = (1 << 32) / links_per_chunk
@@ -90,9 +95,13 @@ pub unique type Looper {
   tape: Tape,
   recent: Recent,
 }
+  claim @is_valid()
 
 // Sets aside all the memory that the looper will ever use.
 pub fn Looper.new(settings: Settings) -> Looper {
+  claim result.settings == settings and result.mode == :empty
+  claim every sample in result.recent_input() { sample == 0.0 }
+
   chunks = settings.memory.ceil_div(settings.chunk_size)
   tape = Tape.new(chunks, settings.chunk_size, 1 << settings.max_doublings, settings.max_undo_steps)
   Looper {
@@ -110,6 +119,13 @@ pub fn Looper.process(edit self, input: [F32], edit output: [F32]) -> Outcome {
   claim terminates
   claim never allocates
   claim never frees
+  claim never panics except [counter.overflow]
+  claim identical(@recent_input(), newest((old self).recent_input() + input, @recent_input().size))
+  claim @recent_input().size == (old self).recent_input().size
+  claim if old @mode == :empty { @mode == :empty and is_silence(output) }
+  claim if old @mode == :recording { @has_recorded(old self, input, output) }
+  claim if (old self).has_loop() { @has_played(old self, input, output) }
+  claim (result == :take_cut_short) == (old @mode == :recording and @mode != :recording)
 
   @recent.add(input)
   match @mode {
@@ -124,6 +140,11 @@ pub fn Looper.process(edit self, input: [F32], edit output: [F32]) -> Outcome {
 }
 
 fn Looper.record(edit self, input: [F32], edit output: [F32]) -> Outcome {
+  proved require @mode == :recording and output.size == input.size
+  claim never panics except [counter.overflow]
+  claim @has_recorded(old self, input, output)
+  claim (result == :take_cut_short) == (@mode != :recording)
+
   size = min(input.size, @tape.max_length() - @tape.length())
   @tape.append(input[..size])
   output[..size].fill(0.0)
@@ -136,9 +157,14 @@ fn Looper.record(edit self, input: [F32], edit output: [F32]) -> Outcome {
 }
 
 fn Looper.finish_layer(edit self, input: [F32], edit output: [F32]) {
+  proved require @mode == :finishing and output.size == input.size
+  claim never panics except [counter.overflow]
+  claim @has_played(old self, input, output)
+
   until_start = @length() - @position()
   size = min(input.size, until_start)
   @tape.overdub(input[..size], edit output[..size])
+  proof span.wraps_on(old @at(), size, input.size - size, @tape.sound.size)
   @tape.play(edit output[size..])
   if size == until_start { @mode = :playing }
 }
@@ -156,6 +182,20 @@ pub fn Looper.press(edit self, late_by: Size = 0) fails Refusal {
   claim terminates
   claim never allocates
   claim never frees
+  claim never panics except [counter.overflow]
+  claim fails
+    == (late_by > @settings.max_late
+      or (old @mode == :recording and late_by >= (old self).sound().size))
+  claim if fails { identical(self, old self) }
+  claim identical(@recent_input(), (old self).recent_input())
+  claim if succeeds {
+    match old @mode {
+      :empty => @has_begun_take(late_by)
+      :recording => @has_closed_take(old self, late_by)
+      :playing | :finishing => @has_begun_layer(old self, late_by)
+      :overdubbing => @has_ended_layer(old self, late_by)
+    }
+  }
 
   if late_by > @settings.max_late { fail :too_late }
   match @mode {
@@ -167,6 +207,10 @@ pub fn Looper.press(edit self, late_by: Size = 0) fails Refusal {
 }
 
 fn Looper.begin_take(edit self, late_by: Size) {
+  proved require @mode == :empty and late_by <= @settings.max_late
+  claim never panics except [counter.overflow]
+  claim @has_begun_take(late_by)
+
   (older, newer) = @recent.last(late_by)
   @tape.append(older)
   @tape.append(newer)
@@ -174,24 +218,37 @@ fn Looper.begin_take(edit self, late_by: Size) {
 }
 
 fn Looper.close_take(edit self, late_by: Size) fails Refusal {
+  proved require @mode == :recording
+
   if late_by >= @tape.length() { fail :take_is_empty }
   @tape.close(late_by)
   @mode = :playing
 }
 
 fn Looper.begin_layer(edit self, late_by: Size) {
+  proved require @has_loop() and late_by <= @settings.max_late
+  claim never panics except [counter.overflow]
+  claim @has_begun_layer(old self, late_by)
+
   reach = snap.reach_back(@position(), @length(), late_by, @settings.snap_window)
 
   // Input that's already in the loop mustn't be added again.
   samples_ago = min(reach, @tape.unrecorded())
   (older, newer) = @recent.last(samples_ago)
   @tape.begin_layer(samples_ago)
+  spec begun = @tape
   @tape.catch_up(older)
+  spec halfway = @tape
   @tape.catch_up(newer)
+  proof tape.layers_on(begun, halfway, @tape, older, newer)
+  proof span.wraps_in_stages(old @tape.at() - samples_ago, samples_ago, @tape.sound.size)
   @mode = :overdubbing
 }
 
 fn Looper.is_ahead_of_start(self, late_by: Size) -> Bool {
+  proved require @has_loop()
+  claim result == @is_near_start(late_by)
+
   snap.is_ahead_of_start(@position(), @length(), late_by, @settings.snap_window)
 }
 
@@ -203,6 +260,11 @@ pub fn Looper.double(edit self) fails Refusal {
   claim terminates
   claim never allocates
   claim never frees
+  claim never panics
+  claim succeeds
+    == ((old self).has_loop() and old @tape.has_laps_to_double() and old @tape.has_room_to_double())
+  claim if fails { identical(self, old self) } else { @has_doubled(old self) }
+  claim identical(@recent_input(), (old self).recent_input())
 
   if @mode is :empty | :recording { fail :no_loop }
   if not @tape.has_laps_to_double() { fail :too_many_doublings }
@@ -217,6 +279,10 @@ pub fn Looper.undo(edit self) fails Refusal {
   claim terminates
   claim never allocates
   claim never frees
+  claim never panics
+  claim fails == ((old self).steps().size == 0)
+  claim if fails { identical(self, old self) } else { @has_undone(old self) }
+  claim identical(@recent_input(), (old self).recent_input())
 
   if @undo_steps() == 0 { fail :nothing_to_undo }
   @tape.undo()
@@ -228,26 +294,49 @@ pub fn Looper.clear(edit self) {
   claim terminates
   claim never allocates
   claim never frees
+  claim never panics
+  claim @mode == :empty and @sound().size == 0 and @steps().size == 0
+  claim identical(@recent_input(), (old self).recent_input())
 
   @tape.clear()
   @mode = :empty
 }
 
 // The loop's length, or during the first take, how much has been recorded.
-pub fn Looper.length(self) -> Size { @tape.length() }
+pub fn Looper.length(self) -> Size {
+  claim result == @sound().size
+
+  @tape.length()
+}
 
 // Where in the loop the next block begins. It's 0 until there's a loop.
-pub fn Looper.position(self) -> Size { @tape.position() }
+pub fn Looper.position(self) -> Size {
+  claim never panics
+  claim result == @at()
+
+  @tape.position()
+}
 
 // How many times `undo` would succeed.
-pub fn Looper.undo_steps(self) -> Size { @tape.undo_steps() }
+pub fn Looper.undo_steps(self) -> Size {
+  claim never panics
+  claim result == @steps().size
+
+  @tape.undo_steps()
+}
 
 // How many chunks hold sound, for the loop or for an undo step.
-pub fn Looper.used_chunks(self) -> Size { @tape.used_chunks() }
+pub fn Looper.used_chunks(self) -> Size {
+  claim never panics
+
+  @tape.used_chunks()
+}
 
 // Copies the whole loop out, as for saving it. This is the one call whose work grows with the loop.
 pub fn Looper.copy_to(self, edit output: [F32]) {
   require @mode is not :recording, output.size == @length()
+  claim never panics
+  claim identical(output, @sound())
 
   @tape.copy_to(edit output)
 }

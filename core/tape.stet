@@ -55,7 +55,7 @@ data Head { link: Id = 0, lap: Size = 0, in_phrase: Size = 0, in_chunk: Size = 0
 pub fn Tape.new(chunks: Size, chunk_size: Size, max_laps: Size, max_undo_steps: Size) -> Tape {
   require chunks >= 1
   claim result.is_taking() and result.sound.size == 0
-  claim result.max_length() == chunks * chunk_size
+  claim result.has_memory(chunks, chunk_size, max_laps, max_undo_steps)
 
   // The loop never fills the one spare chunk, so with no undo steps there's always room for a copy.
   with_spare = chunks + 1
@@ -88,10 +88,7 @@ pub fn Tape.clear(edit self) {
 }
 
 pub fn Tape.length(self) -> Size {
-  proved require @has_valid_sizes()
-  claim result == @sound.size
-
-  proof version.sound_fits(@version())
+  proof if @has_valid_sizes() { version.sound_fits(@version()) }
   @phrase * @laps
 }
 
@@ -458,6 +455,7 @@ pub fn Tape.has_laps_to_double(self) -> Bool { 2 * @laps <= @chain.max_laps }
 
 // The doubled loop has to fit even with no chunk shared, or a layer could find none to copy into.
 pub fn Tape.has_room_to_double(self) -> Bool {
+  proof if @is_closed() { doubling_fits(self) }
   2 * @laps * @phrase.round_up(@chunk_size) <= @max_length()
 }
 
@@ -481,7 +479,7 @@ pub fn Tape.double(edit self, to_second_half: Bool) {
   @laps *= 2
   @sound = proof_only(@sound + @sound)
   proof {
-    prove @phrase.round_up(@chunk_size) == @chain.order.size * @chunk_size
+    doubling_fits(old self)
     version.doubled_is_valid(before, @version())
     undo_rules.can_undo_in_same_memory(before, @version(), @saved)
   }
@@ -616,7 +614,7 @@ pub fn Tape.copy_to(self, edit output: [F32]) {
   while done < output.size {
     invariant 0 <= done <= output.size
     invariant output.size == 0
-      or (@is_head(head) and @position_of(head) == wrap(start + done, output.size))
+      or (@is_head(head) and @at_head(head) == wrap(start + done, output.size))
     invariant every i in 0..output.size {
       if start <= i < start + done or i + output.size < start + done {
         identical(output[i], @sound[i])
@@ -641,10 +639,10 @@ fn Tape.position_of(self, head: Head) -> Size { head.lap * @phrase + head.in_phr
 fn Tape.sound_at(self, head: Head, size: Size) -> [F32] {
   proved require @is_closed() and @is_head(head) and size <= @left_in_chunk(head)
   claim never panics
-  claim @position_of(head) + size <= @sound.size
-  claim identical(result, @sound[@position_of(head)..@position_of(head) + size])
+  claim @at_head(head) + size <= @sound.size
+  claim identical(result, @sound[@at_head(head)..@at_head(head) + size])
 
-  proof version.places_run(@position_of(head), @place_at(head), size, @phrase, @chunk_size)
+  proof version.places_run(@at_head(head), @place_at(head), size, @phrase, @chunk_size)
   @chunks.run(@chunk_at(head), head.in_chunk, size)
 }
 
@@ -688,7 +686,7 @@ fn Tape.end_of_previous_chunk(self, head: Head) -> Head {
   proved require @is_closed() and @is_head(head)
   claim never panics
   claim @is_head(result)
-  claim @position_of(result) == wrap(@position_of(head) - head.in_chunk - 1, @sound.size)
+  claim @at_head(result) == wrap(@at_head(head) - head.in_chunk - 1, @sound.size)
 
   proof version.sound_fits(@version())
   position = (@position_of(head) - head.in_chunk - 1).floor_mod(@length())
@@ -702,7 +700,7 @@ fn Tape.moved_on(self, head: Head, size: Size) -> Head {
   proved require @is_closed() and @is_head(head)
   claim never panics
   claim @is_head(result)
-  claim @position_of(result) == wrap(@position_of(head) + size, @sound.size)
+  claim @at_head(result) == wrap(@at_head(head) + size, @sound.size)
   claim @is_in_same_or_next_link(result, head)
 
   in_phrase = head.in_phrase + size

@@ -68,6 +68,21 @@ spec fn Tape.is_head(self, head: Head) -> Bool {
     and @chain.order.get(@index_of(head)) == head.link
 }
 
+// The tape has the sizes that `Tape.new` was given.
+pub spec fn Tape.has_memory(
+  self,
+  chunks: Int,
+  chunk_size: Int,
+  max_laps: Int,
+  max_undo_steps: Int,
+) -> Bool {
+  @chunk_size == chunk_size
+    and @chunk_pool.size == chunks + 1
+    and @link_pool.size == chunks * links_per_chunk
+    and @chain.max_laps == max_laps
+    and @history.capacity() == max_undo_steps
+}
+
 pub spec fn Tape.has_same_memory(self, before: Tape) -> Bool {
   @chunk_size == before.chunk_size
     and @chunk_pool.size == before.chunk_pool.size
@@ -77,7 +92,11 @@ pub spec fn Tape.has_same_memory(self, before: Tape) -> Bool {
 }
 
 // Where the head is in the loop.
-pub spec fn Tape.at(self) -> Int { @head.lap * @phrase + @head.in_phrase }
+pub spec fn Tape.at(self) -> Int { @at_head(@head) }
+spec fn Tape.at_head(self, head: Head) -> Int { head.lap * @phrase + head.in_phrase }
+
+// How much of the latest input came after the last that's in the loop.
+pub spec fn Tape.since(self, snapshot: Snapshot) -> Int { @time - snapshot.recorded_until }
 
 // Some time has passed, and the head has kept up with it.
 pub spec fn Tape.is_ahead_by(self, before: Tape, size: Int) -> Bool {
@@ -117,13 +136,13 @@ pub spec fn Tape.snapshot(self) -> Snapshot { snapshot_of(@version()) }
 // The snapshot from before each undo step, oldest first.
 pub spec fn Tape.past(self) -> [Snapshot] { @saved.map(saved => snapshot_of(saved.version)) }
 
-// The past once a step is added, which pushes out the oldest if there are too many.
-pub spec fn Tape.past_and_present(self) -> [Snapshot] {
-  (@past() + [@snapshot()])[if @saved.size == @history.capacity() { 1 } else { 0 }..]
+// A step has been added, which has pushed out the oldest if there were too many.
+pub spec fn Tape.has_saved(self, before: Tape) -> Bool {
+  identical(@past(), newest(before.past() + [before.snapshot()], @history.capacity()))
 }
 
-pub spec fn Tape.has_saved(self, before: Tape) -> Bool {
-  identical(@past(), before.past_and_present())
+pub spec fn newest<T: Exact>(items: [T], count: Int) -> [T] {
+  items[(items.size - count).clamp(0, items.size)..]
 }
 
 // Some of the oldest steps may be gone, and nothing else has changed.
@@ -135,12 +154,16 @@ spec fn Tape.has_only_dropped(self, before: Tape) -> Bool {
     and identical(@saved, before.saved[before.saved.size - @saved.size..])
 }
 
-// Only the oldest undo steps have gone, and only if the newest of those no longer fits.
-pub spec fn Tape.has_only_made_room(self, before: Tape) -> Bool {
-  dropped = before.past().size - @past().size
+// Of these steps only the oldest have gone, and only if the newest of those no longer fits.
+pub spec fn Tape.keeps_what_fits(self, steps: [Snapshot]) -> Bool {
+  dropped = steps.size - @past().size
   dropped >= 0
-    and identical(@past(), before.past()[dropped..])
-    and (dropped == 0 or not @has_room_for(before.past()[dropped - 1]))
+    and identical(@past(), steps[dropped..])
+    and (dropped == 0 or not @has_room_for(steps[dropped - 1]))
+}
+
+pub spec fn Tape.has_only_made_room(self, before: Tape) -> Bool {
+  @keeps_what_fits(before.past())
     and @chunk_pool.now.acquired >= before.chunk_pool.now.acquired
     and @link_pool.now.acquired >= before.link_pool.now.acquired
 }
@@ -184,7 +207,7 @@ pub spec fn Tape.has_layered(self, before: Tape, input: [F32]) -> Bool {
     and @has_only_made_room(before)
     and identical(@sound, layered(before.sound, before.at(), input))
     and @is_ahead_by(before, input.size)
-    and @recorded_until == (if input.size == 0 { before.recorded_until } else { @time })
+    and (if input.size == 0 { identical(self, before) } else { @recorded_until == @time })
     and (@chunk_pool.now == before.chunk_pool.now or any sample in input { sample != 0.0 })
 }
 
@@ -194,4 +217,13 @@ pub proof fn layers_on(before: Tape, between: Tape, after: Tape, first: [F32], s
 
   mix.layer_in_parts(before.sound, before.at(), first, second)
   span.wraps_in_stages(before.at() + first.size, second.size, before.sound.size)
+}
+
+// The whole chunks that a loop takes are those of its links, and they fit in the memory.
+proof fn doubling_fits(tape: Tape) {
+  require tape.is_closed()
+
+  spec lap_size = tape.chain.order.size * tape.chunk_size
+  claim tape.phrase.ceil_div(tape.chunk_size) == tape.chain.order.size
+  claim tape.laps * lap_size <= tape.chunks.count * tape.chunk_size
 }

@@ -1,0 +1,169 @@
+// What each call of a looper does, in the words that its claims use. None of this is built into a
+// program.
+
+part of looper
+
+// The whole loop, or the first take so far. `copy_to` is proved to give just this.
+internal spec fn Looper.sound(self) -> [F32] { @tape.sound }
+
+// Where in the loop the next sample goes.
+internal spec fn Looper.at(self) -> Int { @tape.at() }
+
+// What each undo would bring back, oldest first.
+internal spec fn Looper.steps(self) -> [Snapshot] { @tape.past() }
+
+// The latest input, oldest first.
+internal spec fn Looper.recent_input(self) -> [F32] { @recent.in_order() }
+
+// How many samples have come in since the last one that's in the loop.
+internal spec fn Looper.unrecorded(self) -> Int { @tape.since(@tape.snapshot()) }
+
+internal spec fn Looper.has_loop(self) -> Bool { @mode is :playing | :overdubbing | :finishing }
+
+spec fn Looper.is_valid(self) -> Bool {
+  @tape.has_memory(
+    @settings.memory.ceil_div(@settings.chunk_size),
+    @settings.chunk_size,
+    1 << @settings.max_doublings,
+    @settings.max_undo_steps,
+  )
+    and @recent_input().size >= @settings.max_late + @settings.snap_window
+    and match @mode {
+      :empty => @tape.is_taking() and @sound().size == 0
+      :recording => @tape.is_taking()
+      :playing => @tape.is_looping()
+      :overdubbing | :finishing => @tape.is_layering()
+    }
+}
+
+spec fn is_silence(samples: [F32]) -> Bool {
+  every sample in samples { sample == 0.0 }
+}
+
+// The first take gains the input, for as long as there's memory. Then it plays from its start.
+spec fn Looper.has_recorded(self, before: Looper, input: [F32], output: [F32]) -> Bool {
+  room =
+    @settings.memory.ceil_div(@settings.chunk_size) * @settings.chunk_size - before.sound().size
+  kept = min(input.size, room)
+  room >= 0
+    and output.size == input.size
+    and identical(@sound(), before.sound() + input[..kept])
+    and is_silence(output[..kept])
+    and @steps().size == 0
+    and if kept == input.size {
+      @mode == :recording
+    } else {
+      @mode == :playing
+        and @at() == wrap(input.size - kept, @sound().size)
+        and @unrecorded() == input.size - kept
+        and @plays(output[kept..], 0)
+    }
+}
+
+spec fn Looper.plays(self, output: [F32], start: Int) -> Bool {
+  @sound().size > 0 and every i in 0..output.size {
+    identical(output[i], @sound()[wrap(start + i, @sound().size)])
+  }
+}
+
+// The loop plays on without a gap. It gains all of the input that falls in a layer, and loses
+// nothing, whichever undo steps have to go.
+spec fn Looper.has_played(self, before: Looper, input: [F32], output: [F32]) -> Bool {
+  start = before.at()
+  until_start = max(before.sound().size - start, 0)
+  added = match before.mode {
+    :overdubbing => input.size
+    :finishing => min(input.size, until_start)
+    else => 0
+  }
+
+  output.size == input.size
+    and identical(@sound(), layered(before.sound(), start, input[..added]))
+    and (every i in 0..added {
+      identical(output[i], heard(before.sound(), start, input[..added], i))
+    })
+    and @plays(output[added..], start + added)
+    and @at() == wrap(start + input.size, @sound().size)
+    and @unrecorded() == (if added == 0 { before.unrecorded() } else { -added }) + input.size
+    and @mode
+      == (if before.mode == :finishing and added == until_start { :playing } else { before.mode })
+    and @tape.keeps_what_fits(before.steps())
+    and (added > 0 or identical(@steps(), before.steps()))
+    and (@has_copied_no_chunk(before) or not is_silence(input))
+}
+
+spec fn Looper.has_copied_no_chunk(self, before: Looper) -> Bool {
+  @tape.snapshot().marks.chunks == before.tape.snapshot().marks.chunks
+}
+
+// The take begins with what's been played since the foot came down.
+spec fn Looper.has_begun_take(self, late_by: Int) -> Bool {
+  @mode == :recording
+    and @sound().size == late_by
+    and identical(@sound(), newest(@recent_input(), late_by))
+}
+
+// The take ends where the foot came down, and the loop has been going around since then.
+spec fn Looper.has_closed_take(self, before: Looper, late_by: Int) -> Bool {
+  @mode == :playing
+    and 0 <= late_by < before.sound().size
+    and identical(@sound(), before.sound()[..before.sound().size - late_by])
+    and @at() == wrap(late_by, @sound().size)
+    and @unrecorded() == late_by
+    and @steps().size == 0
+}
+
+// The loop as it was becomes an undo step. The layer has the input from as far back as the press
+// reaches, where it was played, except for what's in the loop already.
+spec fn Looper.has_begun_layer(self, before: Looper, late_by: Int) -> Bool {
+  length = before.sound().size
+  since_start = wrap(before.at() - late_by, length)
+  reach = late_by + if since_start <= @settings.snap_window { since_start } else { 0 }
+  ago = min(reach, before.unrecorded())
+  notes = newest(@recent_input(), ago)
+
+  @mode == :overdubbing
+    and notes.size == ago
+    and identical(@sound(), layered(before.sound(), wrap(before.at() - ago, length), notes))
+    and @at() == before.at()
+    and @unrecorded() == (if ago == 0 { before.unrecorded() } else { 0 })
+    and @tape.keeps_what_fits(before.steps_with([before.tape.snapshot()]))
+}
+
+// Newer steps push out the oldest, if there would be too many.
+spec fn Looper.steps_with(self, newer: [Snapshot]) -> [Snapshot] {
+  newest(@steps() + newer, @settings.max_undo_steps)
+}
+
+// Nothing is taken out of the layer, which runs on if the loop's start is near.
+spec fn Looper.has_ended_layer(self, before: Looper, late_by: Int) -> Bool {
+  identical(@tape, before.tape)
+    and @mode == if before.is_near_start(late_by) { :finishing } else { :playing }
+}
+
+// The loop's start is still to come, and within the snap window of where the foot came down.
+spec fn Looper.is_near_start(self, late_by: Int) -> Bool {
+  foot = @at() - late_by
+  @at() != 0 and @sound().size <= foot + @settings.snap_window
+}
+
+// The loop repeats itself, and the doubling is an undo step. So is the rest of a layer.
+spec fn Looper.has_doubled(self, before: Looper) -> Bool {
+  rest_of_layer = if before.mode == :playing { [] } else { [@tape.snapshot()] }
+  identical(@sound(), before.sound() + before.sound())
+    and @at() == before.at() + (if before.is_near_start(0) { before.sound().size } else { 0 })
+    and @mode == before.mode
+    and @unrecorded() == before.unrecorded()
+    and identical(@steps(), before.steps_with([before.tape.snapshot()] + rest_of_layer))
+    and @has_copied_no_chunk(before)
+}
+
+// The loop is what the newest step saved, and plays on from the same place in the music.
+spec fn Looper.has_undone(self, before: Looper) -> Bool {
+  step = before.steps().last() else return false
+  identical(@sound(), step.sound)
+    and identical(@steps() + [step], before.steps())
+    and @at() == wrap(before.at(), @sound().size)
+    and @unrecorded() == before.tape.since(step)
+    and @mode == :playing
+}
