@@ -8,6 +8,7 @@ pub module
 
 part rules
 
+import ./core/chain { links_followed }
 import ./core/counter
 import ./core/mix { heard, layered }
 import ./core/recent { Recent }
@@ -120,6 +121,7 @@ pub fn Looper.process(edit self, input: [F32], edit output: [F32]) -> Outcome {
   claim never allocates
   claim never frees
   claim never panics except [counter.overflow]
+  claim links_followed() <= 3 * input.size + 1  // however long the loop is
   claim identical(@recent_input(), newest((old self).recent_input() + input, @recent_input().size))
   claim @recent_input().size == (old self).recent_input().size
   claim if old @mode == :empty { @mode == :empty and is_silence(output) }
@@ -142,6 +144,7 @@ pub fn Looper.process(edit self, input: [F32], edit output: [F32]) -> Outcome {
 fn Looper.record(edit self, input: [F32], edit output: [F32]) -> Outcome {
   proved require @mode == :recording and output.size == input.size
   claim never panics except [counter.overflow]
+  claim links_followed() <= input.size + 1
   claim @has_recorded(old self, input, output)
   claim (result == :take_cut_short) == (@mode != :recording)
 
@@ -159,6 +162,7 @@ fn Looper.record(edit self, input: [F32], edit output: [F32]) -> Outcome {
 fn Looper.finish_layer(edit self, input: [F32], edit output: [F32]) {
   proved require @mode == :finishing and output.size == input.size
   claim never panics except [counter.overflow]
+  claim links_followed() <= 3 * input.size
   claim @has_played(old self, input, output)
 
   until_start = @length() - @position()
@@ -183,6 +187,7 @@ pub fn Looper.press(edit self, late_by: Size = 0) fails Refusal {
   claim never allocates
   claim never frees
   claim never panics except [counter.overflow]
+  claim links_followed() <= 4 * (late_by + @settings.snap_window) + 1
   claim fails
     == (late_by > @settings.max_late
       or (old @mode == :recording and late_by >= (old self).sound().size))
@@ -209,6 +214,7 @@ pub fn Looper.press(edit self, late_by: Size = 0) fails Refusal {
 fn Looper.begin_take(edit self, late_by: Size) {
   proved require @mode == :empty and late_by <= @settings.max_late
   claim never panics except [counter.overflow]
+  claim links_followed() <= late_by
   claim @has_begun_take(late_by)
 
   (older, newer) = @recent.last(late_by)
@@ -228,6 +234,7 @@ fn Looper.close_take(edit self, late_by: Size) fails Refusal {
 fn Looper.begin_layer(edit self, late_by: Size) {
   proved require @has_loop() and late_by <= @settings.max_late
   claim never panics except [counter.overflow]
+  claim links_followed() <= 4 * (late_by + @settings.snap_window)
   claim @has_begun_layer(old self, late_by)
 
   reach = snap.reach_back(@position(), @length(), late_by, @settings.snap_window)
@@ -261,6 +268,7 @@ pub fn Looper.double(edit self) fails Refusal {
   claim never allocates
   claim never frees
   claim never panics
+  claim links_followed() == 0
   claim succeeds
     == ((old self).has_loop() and old @tape.has_laps_to_double() and old @tape.has_room_to_double())
   claim if fails { identical(self, old self) } else { @has_doubled(old self) }
@@ -280,6 +288,7 @@ pub fn Looper.undo(edit self) fails Refusal {
   claim never allocates
   claim never frees
   claim never panics
+  claim links_followed() <= 2
   claim fails == ((old self).steps().size == 0)
   claim if fails { identical(self, old self) } else { @has_undone(old self) }
   claim identical(@recent_input(), (old self).recent_input())
@@ -295,6 +304,7 @@ pub fn Looper.clear(edit self) {
   claim never allocates
   claim never frees
   claim never panics
+  claim links_followed() == 0
   claim @mode == :empty and @sound().size == 0 and @steps().size == 0
   claim identical(@recent_input(), (old self).recent_input())
 

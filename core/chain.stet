@@ -98,6 +98,10 @@ pub fn Chain.new(size: Size, max_laps: Size) -> Chain {
   }
 }
 
+// How often the call that a claim is about goes from one link to a neighbor. Go by `next` and
+// `previous` even in this module, so that every move is counted.
+pub spec fn links_followed() -> Int { Chain.next.calls.size + Chain.previous.calls.size }
+
 pub fn Chain.next(self, link: Id) -> Id { @links[link].next }
 pub fn Chain.previous(self, link: Id) -> Id { @links[link].previous }
 pub fn Chain.original(self, link: Id) -> Id { @links[link].original }
@@ -133,6 +137,7 @@ pub fn Chain.has_chunk(self, link: Id, chunk: Id) -> Bool {
 pub fn Chain.append(edit self, link: Id, last: Id?, chunk: Id) {
   proved require link < @size() and not @order.has(link) and last == @order.last()
   claim never panics
+  claim links_followed() <= 1
   claim @order == old @order + [link] and @row_of(link) == [chunk]
   claim @differs_only_in(old self, link)
 
@@ -149,6 +154,7 @@ pub fn Chain.append(edit self, link: Id, last: Id?, chunk: Id) {
 pub fn Chain.remove_last(edit self, link: Id) {
   proved require @order.size > 1 and @order.last() == link
   claim never panics
+  claim links_followed() <= 2
   claim @order == (old @order)[..old @order.size - 1]
   claim @differs_only_in(old self, link)
 
@@ -171,6 +177,7 @@ pub fn Chain.replace(
 ) {
   require 1 <= laps <= @max_laps
   proved require @order.get(index) == original and link < @size() and not @order.has(link)
+  claim links_followed() <= 2
   claim @order == (old @order).with_item_at(index, link) and @original_of(link) == original
   claim @row_of(link).size == laps
   claim every lap in 0..laps {
@@ -228,6 +235,7 @@ pub fn Chain.restore(edit self, arc: Arc?, earlier: ProofOnly<List<Id>>, span: P
   }
 
   claim never panics
+  claim links_followed() <= 2
   claim @is_restored(old self, earlier)
 
   if arc is some(Arc { first, last }) {

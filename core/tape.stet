@@ -6,7 +6,7 @@
 
 part tape_rules
 
-import ./chain { Chain }
+import ./chain { Chain, links_followed }
 import ./chunks { Chunks }
 import ./counter
 import ./history { History, Marks, Step }
@@ -116,11 +116,13 @@ pub fn Tape.append(edit self, input: [F32]) {
   require input.size <= @max_length() - @phrase
   proved require @is_taking()
   claim never panics except [counter.overflow]
+  claim links_followed() <= input.size
   claim @is_taking() and @has_same_memory(old self)
   claim identical(@sound, old @sound + input)
 
   var done = 0
   while done < input.size {
+    invariant links_followed() <= done
     invariant 0 <= done <= input.size and @is_taking() and @has_same_memory(old self)
     invariant identical(@sound, old @sound + input[..done])
 
@@ -160,6 +162,7 @@ fn Tape.add_link(edit self) {
   proved require @is_open() and @phrase == @chain.order.size * @chunk_size
   proved require @chain.order.size + 1 < @chunk_pool.size
   claim never panics except [counter.overflow]
+  claim links_followed() <= 1
   claim @is_open() and @has_same_memory(old self)
   claim @chain.order.size == old @chain.order.size + 1
   claim identical(@sound, old @sound) and @phrase == old @phrase
@@ -185,6 +188,7 @@ pub fn Tape.close(edit self, late_by: Size = 0) {
   require late_by < @phrase
   proved require @is_taking()
   claim never panics except [counter.overflow]
+  claim links_followed() <= 4 * late_by + 1
   claim @is_looping() and @has_same_memory(old self) and @undo_steps() == 0
   claim identical(@sound, (old @sound)[..old @sound.size - late_by])
   claim @at() == wrap(late_by, @sound.size) and @unrecorded() == late_by
@@ -195,6 +199,7 @@ pub fn Tape.close(edit self, late_by: Size = 0) {
   spec closed = self
   var left = late_by
   while left > 0 {
+    invariant links_followed() <= 4 * late_by + 1 - left
     invariant left <= late_by and @is_looping() and @has_moved(closed, late_by - left)
 
     size = min(left, @left_in_chunk(@head))
@@ -208,6 +213,7 @@ pub fn Tape.close(edit self, late_by: Size = 0) {
 fn Tape.shorten(edit self, size: Size) {
   proved require @is_taking() and size < @phrase
   claim never panics
+  claim links_followed() <= 3 * size
   claim @is_taking() and @has_same_memory(old self)
   claim identical(@sound, (old @sound)[..old @sound.size - size])
 
@@ -224,6 +230,7 @@ fn Tape.shorten(edit self, size: Size) {
   spec cut = self
   needed = @phrase.ceil_div(@chunk_size)
   for count in needed..links {
+    invariant links_followed() <= 3 * (count - needed)
     invariant @is_open() and @chain.order.size == links - (count - needed)
     invariant @has_same_memory(cut) and identical(@sound, cut.sound) and @phrase == cut.phrase
 
@@ -234,6 +241,7 @@ fn Tape.shorten(edit self, size: Size) {
 fn Tape.remove_link(edit self) {
   proved require @is_open() and 0 < @phrase <= (@chain.order.size - 1) * @chunk_size
   claim never panics
+  claim links_followed() <= 3
   claim @is_open() and @has_same_memory(old self)
   claim @chain.order.size == old @chain.order.size - 1
   claim identical(@sound, old @sound) and @phrase == old @phrase
@@ -256,6 +264,7 @@ fn Tape.remove_link(edit self) {
 pub fn Tape.play(edit self, edit output: [F32]) {
   proved require @is_looping()
   claim never panics except [counter.overflow]
+  claim links_followed() <= output.size
   claim @is_looping() and @has_moved(old self, output.size)
   claim every i in 0..output.size {
     identical(output[i], @sound[wrap(old @at() + i, @sound.size)])
@@ -263,6 +272,7 @@ pub fn Tape.play(edit self, edit output: [F32]) {
 
   var done = 0
   while done < output.size {
+    invariant links_followed() <= done
     invariant 0 <= done <= output.size and @is_looping() and @has_moved(old self, done)
     invariant every i in 0..done {
       identical(output[i], @sound[wrap(old @at() + i, @sound.size)])
@@ -282,6 +292,7 @@ pub fn Tape.begin_layer(edit self, samples_ago: Size = 0) {
   require samples_ago <= @unrecorded()
   proved require @is_looping()
   claim never panics
+  claim links_followed() <= samples_ago
   claim @is_layering() and @has_same_memory(old self) and @has_saved(old self)
   claim identical(@snapshot(), old @snapshot()) and @is_ahead_by(old self, -samples_ago)
 
@@ -295,10 +306,12 @@ pub fn Tape.begin_layer(edit self, samples_ago: Size = 0) {
 pub fn Tape.catch_up(edit self, input: [F32]) {
   proved require @is_layering()
   claim never panics except [counter.overflow]
+  claim links_followed() <= 3 * input.size
   claim @has_layered(old self, input)
 
   var done = 0
   while done < input.size {
+    invariant links_followed() <= 3 * done
     invariant 0 <= done <= input.size and @has_layered(old self, input[..done])
 
     size = min(input.size - done, @left_in_chunk(@head))
@@ -315,11 +328,13 @@ pub fn Tape.overdub(edit self, input: [F32], edit output: [F32]) {
   require output.size == input.size
   proved require @is_layering()
   claim never panics except [counter.overflow]
+  claim links_followed() <= 3 * input.size
   claim @has_layered(old self, input)
   claim every i in 0..input.size { identical(output[i], heard(old @sound, old @at(), input, i)) }
 
   var done = 0
   while done < input.size {
+    invariant links_followed() <= 3 * done
     invariant 0 <= done <= input.size and @has_layered(old self, input[..done])
     invariant every i in 0..done { identical(output[i], heard(old @sound, old @at(), input, i)) }
 
@@ -338,6 +353,7 @@ pub fn Tape.overdub(edit self, input: [F32], edit output: [F32]) {
 fn Tape.add_in_chunk(edit self, input: [F32]) {
   proved require @is_layering() and 1 <= input.size <= @left_in_chunk(@head)
   claim never panics except [counter.overflow]
+  claim links_followed() <= 3
   claim @has_layered(old self, input)
 
   if not @link_pool.is_newer(@head.link, @layer.links) { @copy_link() }
@@ -371,6 +387,7 @@ fn Tape.add_in_own_chunk(edit self, input: [F32]) {
 fn Tape.pass_recorded(edit self, size: Size) {
   proved require @is_layering() and size <= @left_in_chunk(@head) and @owns_head_link()
   claim never panics except [counter.overflow]
+  claim links_followed() <= 1
   claim @is_layering() and @is_ahead_by(old self, size) and @recorded_until == @time
   claim identical(self, Tape { ..old self, head: @head, time: @time, recorded_until: @time })
 
@@ -390,6 +407,7 @@ fn Tape.pass_recorded(edit self, size: Size) {
 fn Tape.copy_link(edit self) {
   proved require @is_layering() and not @owns_head_link()
   claim never panics except [counter.overflow]
+  claim links_followed() <= 2
   claim @is_layering() and @owns_head_link() and @has_only_copied(old self)
   claim @chunk_pool.now == old @chunk_pool.now
 
@@ -508,6 +526,7 @@ pub fn Tape.undo(edit self) {
   require @undo_steps() > 0
   proved require @is_looping()
   claim never panics
+  claim links_followed() <= 2
   claim @is_looping() and @has_same_memory(old self) and @time == old @time
   claim identical(@past() + [@snapshot()], old @past())
   claim @at() == wrap(old @at(), @sound.size)
@@ -654,6 +673,7 @@ fn Tape.left_in_chunk(self, head: Head) -> Positive {
 fn Tape.advance(edit self, size: Size) {
   proved require @is_closed() and @is_head(@head) and size <= @left_in_chunk(@head)
   claim never panics except [counter.overflow]
+  claim links_followed() <= 1
   claim @is_head(@head) and @has_moved(old self, size) and @time <= counter.limit
   claim @is_in_same_or_next_link(@head, old @head)
 
@@ -664,10 +684,12 @@ fn Tape.advance(edit self, size: Size) {
 fn Tape.move_back(edit self, size: Size) {
   proved require @is_looping() and size <= @time
   claim never panics
+  claim links_followed() <= size
   claim @is_head(@head) and @has_moved(old self, -size)
 
   var left = size
   while left > @head.in_chunk {
+    invariant links_followed() <= size - left
     invariant left <= size and @is_head(@head) and identical(self, Tape { ..old self, head: @head })
     invariant @at() == wrap(old @at() - (size - left), @sound.size)
 
@@ -685,6 +707,7 @@ fn Tape.move_back(edit self, size: Size) {
 fn Tape.end_of_previous_chunk(self, head: Head) -> Head {
   proved require @is_closed() and @is_head(head)
   claim never panics
+  claim links_followed() <= 1
   claim @is_head(result)
   claim @at_head(result) == wrap(@at_head(head) - head.in_chunk - 1, @sound.size)
 
@@ -699,6 +722,7 @@ fn Tape.moved_on(self, head: Head, size: Size) -> Head {
   require size <= @left_in_chunk(head)
   proved require @is_closed() and @is_head(head)
   claim never panics
+  claim links_followed() <= 1
   claim @is_head(result)
   claim @at_head(result) == wrap(@at_head(head) + size, @sound.size)
   claim @is_in_same_or_next_link(result, head)
