@@ -41,13 +41,6 @@ pub proof fn begins_with_nothing(now: Version, steps: [Saved]) {
   require now.is_valid(), can_undo(now, steps)
   require steps.size > 0, identical(steps[steps.size - 1].version, now)
   claim is_layer(now, steps, undo_rules.marks_of(now))
-
-  prove every index in 0..now.chain.order.size {
-    now.link_pool.is_used(now.chain.order[index])
-      and every chunk in now.row(index) { now.chunk_pool.is_used(chunk) }
-  }
-
-  prove owns_newer(now, undo_rules.marks_of(now))
 }
 
 // The links that the layer owns are just those that its step has replaced.
@@ -68,9 +61,6 @@ pub proof fn replaced_links_are_newer(now: Version, steps: [Saved], layer: Marks
       now.link_pool.birth(link) < layer.links.acquired and link == order[index]
     }
   }
-
-  prove newest.version.is_valid() and keeps(now, newest)
-  prove every index in 0..order.size { newest.version.link_pool.is_used(order[index]) }
 }
 
 // The newest step's arc already has the link at `index`, or can grow by it.
@@ -152,19 +142,13 @@ pub proof fn can_undo_copied_link(
   prove every k in 0..steps.size { keeps(now, steps[k]) } by {
     prove keeps(before, steps[k]) and steps[k].version.is_valid()
     prove not steps[k].version.link_pool.is_used(link)
-    prove keeps_samples(now, steps[k].version)
     prove keeps_rows(now, steps[k].version)
     prove keeps_arc(now, steps[k])
   }
 
   last = grown[steps.size - 1]
   prove keeps(now, newest) and follows(before, newest)
-  prove every other in 0..size {
-    last.replaced.has(other, size) == (other == index or newest.replaced.has(other, size))
-  }
 
-  prove keeps_arc(now, last)
-  prove keeps(now, last)
   prove follows(now, last)
 }
 

@@ -69,10 +69,6 @@ pub proof fn layer_in_parts(sound: [F32], start: Int, first: [F32], second: [F32
   if second.size > 0 {
     layer_in_parts(sound, start, first, second[..second.size - 1])
     span.wraps_in_stages(start + first.size, second.size - 1, sound.size)
-    prove identical(
-      (first + second)[..first.size + second.size - 1],
-      first + second[..second.size - 1],
-    )
   }
 }
 
@@ -92,8 +88,6 @@ pub proof fn heard_within_a_pass(sound: [F32], start: Int, input: [F32], done: I
     identical(heard(sound, start, input, at), so_far[place + at - done])
   } by {
     layer_in_parts(sound, start, input[..done], input[done..at])
-    prove identical(input[..done] + input[done..at], input[..at])
     layer_within_a_pass(so_far, place, input[done..at])
-    span.wraps_in_stages(start + done, at - done, sound.size)
   }
 }

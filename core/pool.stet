@@ -112,7 +112,7 @@ pub fn Pool.acquire(edit self, oldest: Mark) -> Id? {
   id
 }
 
-// Says that one number has been acquired, and no other retired but `retired`.
+// Says that one number has been acquired, and none retired but `retired`, which is -1 for none.
 pub spec fn Pool.has_exchanged(self, before: Pool, id: Int, retired: Int) -> Bool {
   @size == before.size
     and @now.acquired == before.now.acquired + 1

@@ -3,6 +3,9 @@
 // A layer copies a chunk the first time that it adds sound to it, and retires the old one. That's
 // kept until the layer's undo step is dropped. A chunk that can be heard is never retired, so
 // dropping a step can't change the sound.
+//
+// The words in the claims are defined in tape_rules.stet. To read just the code, run
+// `stet doc core/tape.stet --code`.
 
 part tape_rules
 
@@ -44,6 +47,7 @@ pub type Tape {
   recorded_until: Int = 0,
   // The whole loop. The claims on `play` and `copy_to` show that this is what's heard.
   pub readonly sound: ProofOnly<List<F32>> = proof_only([]),
+  // For each chunk in use, the index in the circle of the link that plays it.
   homes: ProofOnly<List<Size>>,
   // For each undo step, the version that it goes back to.
   saved: ProofOnly<List<Saved>> = proof_only([]),
@@ -227,12 +231,10 @@ fn Tape.shorten(edit self, size: Size) {
     prove @version().holds_its_sound()
   }
 
-  spec cut = self
   needed = @phrase.ceil_div(@chunk_size)
   for count in needed..links {
     invariant links_followed() <= 3 * (count - needed)
     invariant @is_open() and @chain.order.size == links - (count - needed)
-    invariant @has_same_memory(cut) and identical(@sound, cut.sound) and @phrase == cut.phrase
 
     @remove_link()
   }
@@ -273,7 +275,11 @@ pub fn Tape.play(edit self, edit output: [F32]) {
   var done = 0
   while done < output.size {
     invariant links_followed() <= done
+
+    // Only the head has moved, and the output so far is what it has passed.
     invariant 0 <= done <= output.size and @is_looping() and @has_moved(old self, done)
+
+    // Each pass adds a run that ends by the end of the head's chunk.
     invariant every i in 0..done {
       identical(output[i], @sound[wrap(old @at() + i, @sound.size)])
     }
@@ -318,7 +324,6 @@ pub fn Tape.catch_up(edit self, input: [F32]) {
     spec so_far = self
     @add_in_chunk(input[done..done + size])
     proof layers_on(old self, so_far, self, input[..done], input[done..done + size])
-    prove identical(input[..done] + input[done..done + size], input[..done + size])
     done += size
   }
 }
@@ -336,6 +341,8 @@ pub fn Tape.overdub(edit self, input: [F32], edit output: [F32]) {
   while done < input.size {
     invariant links_followed() <= 3 * done
     invariant 0 <= done <= input.size and @has_layered(old self, input[..done])
+
+    // In a block that's longer than the loop, later samples hear the earlier ones.
     invariant every i in 0..done { identical(output[i], heard(old @sound, old @at(), input, i)) }
 
     size = min(input.size - done, @left_in_chunk(@head))
@@ -344,7 +351,6 @@ pub fn Tape.overdub(edit self, input: [F32], edit output: [F32]) {
     spec so_far = self
     @add_in_chunk(input[done..done + size])
     proof layers_on(old self, so_far, self, input[..done], input[done..done + size])
-    prove identical(input[..done] + input[done..done + size], input[..done + size])
     done += size
   }
 }
@@ -463,7 +469,6 @@ fn Tape.copy_chunk(edit self) {
 
   @homes = proof_only(@homes.with_item_at(chunk, place.index))
   proof {
-    prove layer_rules.has_copied_chunk(@version(), before, place, chunk)
     layer_rules.copied_chunk_is_valid(@version(), before, place, chunk, @layer)
     layer_rules.can_undo_edit(@version(), before, @saved, @head.link, chunk)
   }
@@ -512,7 +517,7 @@ fn Tape.push_step(edit self) {
   claim identical(@saved[@saved.size - 1].version, @version())
 
   if @history.size == @history.capacity() { @drop_oldest_step() }
-  proof undo_rules.can_save(@version(), @saved, 0)
+  proof undo_rules.can_save(@version(), @saved)
   @saved = proof_only(@saved + [Saved { version: @version(), replaced: Span {} }])
   @history.push(Step {
     before: @marks(),
@@ -562,7 +567,6 @@ fn Tape.drop_oldest_step(edit self) {
   claim @has_good_steps() and identical(@saved, (old @saved)[1..]) and @has_same_memory(old self)
   claim identical(self, Tape { ..old self, history: @history, saved: @saved })
 
-  proof undo_rules.can_drop_oldest(@version(), @saved)
   @history.drop_oldest()
   @saved = proof_only(@saved[1..])
 }
@@ -580,6 +584,8 @@ fn Tape.acquire_chunk(edit self) -> Id {
   proof version.has_a_spare_chunk(@version())
   loop {
     invariant @has_only_dropped(old self)
+
+    // Each step that has gone was in the way.
     invariant @saved.size == old @saved.size
       or @chunk_pool.now.acquired
         == @chunk_pool.size
@@ -604,6 +610,8 @@ fn Tape.acquire_link(edit self) -> Id {
 
   loop {
     invariant @has_only_dropped(old self)
+
+    // Each step that has gone was in the way.
     invariant @saved.size == old @saved.size
       or @link_pool.now.acquired
         == @link_pool.size

@@ -101,20 +101,12 @@ pub spec fn follows(now: Version, saved: Saved) -> Bool {
   }
 }
 
-pub proof fn can_drop_oldest(now: Version, steps: [Saved]) {
-  require can_undo(now, steps), steps.size > 0
-  claim can_undo(now, steps[1..])
-}
+// A version can be saved as a step that has replaced nothing yet.
+pub proof fn can_save(now: Version, steps: [Saved]) {
+  require can_undo(now, steps), now.is_valid(), now.chain.order.size > 0
 
-pub proof fn can_save(now: Version, steps: [Saved], first: Int) {
-  require can_undo(now, steps), now.is_valid(), 0 <= first < now.chain.order.size
-
-  spec saved = Saved { version: now, replaced: Span { first } }
+  spec saved = Saved { version: now, replaced: Span {} }
   claim can_undo(now, steps + [saved])
-
-  prove keeps(now, saved)
-  prove follows(now, saved)
-  prove are_in_order(steps + [saved])
 }
 
 // No step depends on how many laps there are now, or on the sound that's worked out from them.
@@ -128,8 +120,6 @@ pub proof fn can_undo_in_same_memory(before: Version, now: Version, steps: [Save
   })
 
   claim can_undo(now, steps)
-
-  prove every k in 0..steps.size { keeps(now, steps[k]) }
 }
 
 // Says that a version is what undo makes of `before`, given the newest step.
@@ -179,11 +169,6 @@ pub proof fn can_undo_further(now: Version, before: Version, steps: [Saved]) {
     prove keeps_samples(now, older[k].version)
     prove keeps_rows(now, older[k].version)
     prove keeps_arc(now, older[k])
-  }
-
-  if older.size > 0 {
-    prove follows(saved.version, older[older.size - 1])
-    prove follows(now, older[older.size - 1])
   }
 }
 

@@ -165,13 +165,7 @@ pub proof fn doubled_is_valid(before: Version, now: Version) {
 
   claim now.is_valid()
 
-  prove every index in 0..now.chain.order.size { divides(now.row(index).size, now.laps) } by {
-    prove divides(before.row(index).size, before.laps)
-    row_repeats(before.row(index), before.laps, 0)
-  }
-
-  prove now.has_valid_links()
-  prove now.has_valid_chunks()
+  prove every index in 0..now.chain.order.size { divides(now.row(index).size, now.laps) }
 
   places_fit(before)
   size = now.chunks.chunk_size
@@ -180,11 +174,8 @@ pub proof fn doubled_is_valid(before: Version, now: Version) {
   } by {
     place = place_of(position - before.sound.size, now.phrase, size)
     places_run(position, Place { ..place, lap: place.lap + before.laps }, 1, now.phrase, size)
-    prove divides(before.row(place.index).size, before.laps)
     row_repeats(before.row(place.index), before.laps, place.lap)
   }
-
-  prove now.holds_its_sound()
 }
 
 proof fn row_repeats(row: [Id], laps: Int, lap: Int) {
