@@ -35,4 +35,5 @@
 - Silence is a sample of exactly 0, so a host has to gate a noisy input if quiet stretches are to stay
   shared. A layer uses a link for each chunk's length of the phrase that it passes, silent or not. There
   are four links for each chunk of memory, and running out of them drops undo steps too.
-- Samples are added as they are, with no fades, clipping or filtering of NaN.
+- Samples are added as they are, with no fades, clipping or filtering of NaN. A silent sample changes no
+  bit of the loop, so the result doesn't depend on the size of the blocks.

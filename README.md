@@ -71,27 +71,51 @@ It plays a short session with a synthesized guitar, draws the loop after each st
   (core/tape.stet). The old links stay joined as an arc, so undo splices them back in one go.
 - Chunks and links come from queues (core/pool.stet), and an undo step holds its place in each. So
   undoing or dropping a step frees its memory without visiting any of it.
+- For the proofs, the tape also keeps the loop as a plain list, and a copy of its memory for each undo
+  step. core/version.stet and the core/*_rules.stet files tie those to the real memory. None of that is
+  built into a program.
 
 bench/main.stet times the calls. On one x86-64 machine, with a ten-minute loop, a block of 64 samples
 took 0.05 µs to play and 0.1 µs to overdub, and a press that was 250 ms late took under 3 µs.
 
 ## What's proved, and what's tested
 
-Proved:
-- `process`, `press`, `double`, `undo` and `clear` never allocate or free memory, and never hang.
-- The place that's worked out for a layer to begin is never after the foot came down. It's the loop's
-  start if that had just gone by, and otherwise it's where the foot came down. Putting the notes there
-  is only tested.
+These are proved for all settings, all input and any order of calls. rules.stet says what each call
+does, and proved.stet has the promises as short sessions. "The same" means every bit, except that all
+NaNs count as one.
 
-Only tested, by examples and by comparing random sessions with a slow model, sample for sample:
-- Undo restores the previous loop exactly.
-- Late and snapped presses put each note in the loop once, in its place.
-- When memory runs short, only undo steps go, oldest first, and no more of them than needed.
-- A layer copies only the chunks that it adds sound to, and doubling copies none.
+- **What you hear is the loop.** The first take is kept as it was played, from where the foot came down
+  to where it came down again, or until the memory was full. `process` plays it with no gap, whatever the
+  size of the blocks, and `copy_to` gives the same samples.
+- **Undo is exact.** It brings back the same loop as before the newest layer or doubling, and plays on
+  from the same place. It's refused only when no step is left.
+- **Each note of a layer is in the loop once, in its place,** however quiet it is. A late press adds the
+  input since the foot came down, or since the loop's start if it snaps, but never reaches back past
+  input that's already in the loop. A layer that's ended just before the start runs on to it, and no further.
+- **A shortage of memory never costs sound.** A layer always finds room, and changes no sample but those
+  that it plays a sound over. Undo steps go oldest first, and only past `max_undo_steps` or when the
+  chunks or links that have been acquired leave no room for them.
+- **Doubling** gives the same loop twice. Neither it nor a silent block copies a chunk.
+- **A refused call changes nothing.**
+- **A good call can't panic.** That covers every call on a looper once it's made. The one exception is a
+  count of samples, chunks or links that passes 2^62 with no `clear`, which is three million years of
+  samples at 48 kHz.
+- **`process`, `press`, `double`, `undo` and `clear`** never allocate or free memory, and never hang. None
+  goes from link to link more often because the loop is longer: a block makes at most three such moves
+  for each sample and one more, and a press four for each sample of `late_by` and `snap_window` and one more.
+- **`for_rate`** gives the 250 ms and 100 ms above, rounded down to whole samples.
 
-Bounded work is only tested too: a script checks that each call stays quick on a loop of a million
-chunks. Another checks every sample of a session with twenty minutes of memory, and that it causes next
-to no page faults.
+Only tested, by examples and by comparing random sessions with a slow model, bit for bit, on samples
+from past full scale down to the faintest:
+- A layer with sound in it copies only the chunks that it adds sound to, and each just once. So it's
+  only tested that undo steps last as long as they could, and that `used_chunks` is right.
+- Which doublings are refused for `max_doublings` or for memory, and which `Refusal` a call gives.
 
-Indexes, settings and the sizes of buffers are checked at run time, and a bad one panics. It isn't
-proved that the looper's own indexes are always good.
+Bounded work is proved only for moves along the chain, which are counted as calls of `Chain.next` and
+`Chain.previous`. Other work is timed by scripts. One makes every kind of call in every mode, near the
+start and away from it, with memory to spare and without, on a loop of 100,000 chunks. Another times the
+main calls on a million. A third checks every sample of a session with twenty minutes of memory, and
+that it causes next to no page faults.
+
+Checked at run time, with a panic: settings that are out of range or too large to allocate, a buffer of
+the wrong size, and `copy_to` during the first take.
