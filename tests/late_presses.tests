@@ -1,5 +1,5 @@
 import looper { Looper }
-import ./helpers { add_layer, contents, count_to, listen, looping, play, small }
+import ./helpers { add_layer, contents, count_to, floats, listen, looping, play, small }
 
 test "late presses around the first take give the phrase that was meant, and keep its time" {
   late_start = each(0, 1, 6)
@@ -12,6 +12,16 @@ test "late presses around the first take give the phrase that was meant, and kee
   looper.press(late_end)
   expect contents(looper) == phrase and looper.used_chunks() == 2
   expect listen(edit looper, 12) == phrase.repeat(4)[late_end..][..12]
+}
+
+test "a late press closes the first take even if the memory has filled since the foot came down" {
+  var looper = Looper(small), output = [F32(0); 5]
+  looper.press()
+  _ = play(edit looper, count_to(30))
+  expect looper.process(floats([99, 99, 99, 99, 99]), edit output) == :take_cut_short
+  looper.press(late_by: 5)
+  expect looper.mode == :playing and contents(looper) == count_to(30)
+  expect play(edit looper, [99, 99]) == [6, 7] and contents(looper) == count_to(30)
 }
 
 test "a press from before any input reaches back into silence" {
