@@ -41,6 +41,20 @@ pub fn undo_takes_back_a_doubling(edit looper: Looper) fails Refusal {
   looper.undo()
 }
 
+// A late press closes the first take where the foot came down, whatever the blocks since then have
+// done, and the loop keeps its time.
+pub fn late_press_closes_the_take(edit looper: Looper, edit first: Block, edit second: Block) {
+  require looper.mode == :recording, looper.length() > 0
+  require first.input.size + second.input.size <= looper.settings.max_late
+  claim never panics except [counter.overflow]
+  claim looper.mode == :playing and identical(looper.sound(), (old looper).sound())
+  claim looper.at() == wrap(first.input.size + second.input.size, looper.sound().size)
+
+  _ = looper.process(first.input, edit first.output)
+  _ = looper.process(second.input, edit second.output)
+  looper.press(late_by: first.input.size + second.input.size) catch _ { never }
+}
+
 // A late press gives the loop that a press on time would have, if that wouldn't have snapped.
 pub fn late_press_loses_no_notes(edit looper: Looper, edit early: Block, edit rest: Block) {
   require looper.mode == :playing, early.input.size <= looper.settings.max_late

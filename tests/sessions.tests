@@ -8,7 +8,8 @@ import ./model { Model }
 type Action = play(List<F32>) | press(Few) | double | undo | clear
 type Few = Int where 0 <= it <= 8
 
-fn check_session(settings: Settings, actions: [Action]) {
+// Returns the looper as the session leaves it.
+fn check_session(settings: Settings, actions: [Action]) -> Looper {
   var looper = Looper(settings), model = Model(settings)
   for action in actions {
     match action {
@@ -33,6 +34,8 @@ fn check_session(settings: Settings, actions: [Action]) {
     expect looper.used_chunks() == model.used_chunks()
     if looper.mode != :recording { expect sounds_same(audio_of(looper), model.sound()) }
   }
+
+  looper
 }
 
 // Compares every bit, except that one NaN is as good as another.
@@ -82,13 +85,34 @@ fn random_action(edit rng: random.Rng) -> Action {
 
 test "any calls agree with the model" (seed: u64, actions: List<Action>) {
   var rng = random.new(seed)
-  check_session(random_settings(edit rng), actions)
+  _ = check_session(random_settings(edit rng), actions)
 }
 
 test "long, busy sessions agree with the model" (seed: u64) {
   var rng = random.new(seed)
   for _ in 0..5 {
     settings = random_settings(edit rng)
-    check_session(settings, List.filled_by(300, _ => random_action(edit rng)))
+    _ = check_session(settings, List.filled_by(300, _ => random_action(edit rng)))
+  }
+}
+
+test "a late press gives the loop that a press on time would have" (seed: u64) {
+  var rng = random.new(seed)
+  for _ in 0..20 {
+    settings = random_settings(edit rng)
+    before = List.filled_by(rng.below(16), _ => random_action(edit rng))
+
+    // A layer that's ended late keeps what was played in the meantime, as NOTES.md says.
+    if check_session(settings, before).mode == :overdubbing { continue }
+
+    delay = random_block(edit rng).first_items(settings.max_late).list()
+    blocks = delay.chunks(1 + rng.below(4)).map(block => Action.play(block.list()))
+
+    // The last press closes a take that the first one began, so that it can be compared.
+    after: List<Action> = [:play(random_block(edit rng)), :press(0)]
+    on_time = check_session(settings, before + [:press(0)] + blocks + after)
+    late = check_session(settings, before + blocks + [:press(delay.size)] + after)
+    expect late.mode == on_time.mode and late.position() == on_time.position()
+    if late.mode != :recording { expect sounds_same(audio_of(late), audio_of(on_time)) }
   }
 }
