@@ -27,6 +27,8 @@
 - A press while a layer is running on to the loop's start begins a new layer at once.
 - A late press that closes the first take leaves out what was played after the foot came down. A second
   press with the same `late_by` puts that in a layer. A late press that ends a layer removes nothing.
+- The first press after a take is cut short still closes the take, if the foot came down by the time that
+  the memory was full. Otherwise it begins a layer.
 - A late or snapped press doesn't reach back into input that's already in the loop, but it can reach
   input whose layer was undone.
 - If dropping every older step isn't enough, the layer that's being recorded loses its own undo step, and

@@ -95,6 +95,8 @@ pub unique type Looper {
   pub readonly mode: Mode,
   tape: Tape,
   recent: Recent,
+  // The memory ended the first take, and a late press may yet close it sooner.
+  is_cut_short: Bool = false,
 }
   claim @is_valid()
 
@@ -128,8 +130,10 @@ pub fn Looper.process(edit self, input: [F32], edit output: [F32]) -> Outcome {
   claim if old @mode == :recording { @has_recorded(old self, input, output) }
   claim if (old self).has_loop() { @has_played(old self, input, output) }
   claim (result == :take_cut_short) == (old @mode == :recording and @mode != :recording)
+  claim @was_cut_short() == ((old self).was_cut_short() or result == :take_cut_short)
 
   @recent.add(input)
+  proof span.wraps_in_stages(@unrecorded(), input.size, @sound().size)
   match @mode {
     :empty => output.fill(0.0)
     :recording => return @record(input, edit output)
@@ -147,6 +151,7 @@ fn Looper.record(edit self, input: [F32], edit output: [F32]) -> Outcome {
   claim links_followed() <= input.size + 1
   claim @has_recorded(old self, input, output)
   claim (result == :take_cut_short) == (@mode != :recording)
+  claim @was_cut_short() == (@mode != :recording)
 
   size = min(input.size, @tape.max_length() - @tape.length())
   @tape.append(input[..size])
@@ -155,6 +160,7 @@ fn Looper.record(edit self, input: [F32], edit output: [F32]) -> Outcome {
 
   @tape.close()
   @mode = :playing
+  @is_cut_short = true
   @tape.play(edit output[size..])
   :take_cut_short
 }
@@ -178,7 +184,8 @@ fn Looper.finish_layer(edit self, input: [F32], edit output: [F32]) {
 //
 // `late_by` says how long ago the foot came down, as when the pedal's message was delayed or fell
 // inside the last block. A take or a layer then begins back there, with what's been played since,
-// and the first take ends back there. A layer that's ended late keeps all that it has recorded.
+// and the first take ends back there, even if it has been cut short since. A layer that's ended
+// late keeps all that it has recorded.
 //
 // A layer that's begun just after the loop's start reaches back to it, and one that's ended just
 // before the start runs on to it. Notes between the press and the start are kept in every case.
@@ -194,7 +201,7 @@ pub fn Looper.press(edit self, late_by: Size = 0) fails Refusal {
   claim if fails { identical(self, old self) }
   claim identical(@recent_input(), (old self).recent_input())
   claim if succeeds {
-    match old @mode {
+    not @was_cut_short() and match (old self).mode_at_foot(late_by) {
       :empty => @has_begun_take(late_by)
       :recording => @has_closed_take(old self, late_by)
       :playing | :finishing => @has_begun_layer(old self, late_by)
@@ -206,6 +213,7 @@ pub fn Looper.press(edit self, late_by: Size = 0) fails Refusal {
   match @mode {
     :empty => @begin_take(late_by)
     :recording => @close_take(late_by)
+    :playing if @is_cut_short and late_by >= @tape.unrecorded() => @close_cut_take(late_by)
     :playing | :finishing => @begin_layer(late_by)
     :overdubbing => @mode = if @is_ahead_of_start(late_by) { :finishing } else { :playing }
   }
@@ -227,8 +235,21 @@ fn Looper.close_take(edit self, late_by: Size) fails Refusal {
   proved require @mode == :recording
 
   if late_by >= @tape.length() { fail :take_is_empty }
-  @tape.close(late_by)
+  @tape.close(excess: late_by, late_by: late_by)
   @mode = :playing
+}
+
+// The foot came down before the memory was full, so the take ends there after all.
+fn Looper.close_cut_take(edit self, late_by: Size) {
+  proved require @is_cut_short and @unrecorded() <= late_by <= @settings.max_late
+  claim never panics except [counter.overflow]
+  claim links_followed() <= 4 * late_by
+  claim @has_closed_take(old self, late_by) and not @is_cut_short
+
+  excess = late_by - @tape.unrecorded()
+  @tape.reopen()
+  @tape.close(excess, late_by)
+  @is_cut_short = false
 }
 
 fn Looper.begin_layer(edit self, late_by: Size) {
@@ -250,6 +271,7 @@ fn Looper.begin_layer(edit self, late_by: Size) {
   proof tape.layers_on(begun, halfway, @tape, older, newer)
   proof span.wraps_in_stages(old @tape.at() - samples_ago, samples_ago, @tape.sound.size)
   @mode = :overdubbing
+  @is_cut_short = false
 }
 
 fn Looper.is_ahead_of_start(self, late_by: Size) -> Bool {
@@ -310,6 +332,7 @@ pub fn Looper.clear(edit self) {
 
   @tape.clear()
   @mode = :empty
+  @is_cut_short = false
 }
 
 // The loop's length, or during the first take, how much has been recorded.

@@ -14,7 +14,8 @@ pub fn undo_takes_back_a_layer(
   edit blocks: [Block],
   edit saved: [F32],
 ) fails Refusal {
-  require looper.mode == :playing, saved.size == looper.length()
+  require saved.size == looper.length()
+  proved require looper.mode_at_foot(late_by) == :playing
   claim if succeeds { identical(saved, (old looper).sound()) }
 
   looper.press(late_by)

@@ -20,6 +20,20 @@ internal spec fn Looper.unrecorded(self) -> Int { @tape.since(@tape.snapshot()) 
 
 internal spec fn Looper.has_loop(self) -> Bool { @mode is :playing | :overdubbing | :finishing }
 
+// The memory ended the first take, and there has been no press since.
+internal spec fn Looper.was_cut_short(self) -> Bool { @is_cut_short }
+
+// The mode that a press acts on. If the foot came down before the take was cut short, that's the
+// take's.
+internal spec fn Looper.mode_at_foot(self, late_by: Int) -> Mode {
+  if @was_cut_short() and late_by >= @unrecorded() { :recording } else { @mode }
+}
+
+// The memory, in samples of whole chunks.
+spec fn Looper.max_length(self) -> Int {
+  @settings.memory.ceil_div(@settings.chunk_size) * @settings.chunk_size
+}
+
 spec fn Looper.is_valid(self) -> Bool {
   @tape.has_memory(
     @settings.memory.ceil_div(@settings.chunk_size),
@@ -34,6 +48,12 @@ spec fn Looper.is_valid(self) -> Bool {
       :playing => @tape.is_looping()
       :overdubbing | :finishing => @tape.is_layering()
     }
+    and if @was_cut_short() {
+      @mode == :playing
+        and @tape.is_as_closed()
+        and @sound().size == @max_length()
+        and @unrecorded() > 0
+    }
 }
 
 spec fn is_silence(samples: [F32]) -> Bool {
@@ -42,8 +62,7 @@ spec fn is_silence(samples: [F32]) -> Bool {
 
 // The first take gains the input, for as long as there's memory. Then it plays from its start.
 spec fn Looper.has_recorded(self, before: Looper, input: [F32], output: [F32]) -> Bool {
-  room =
-    @settings.memory.ceil_div(@settings.chunk_size) * @settings.chunk_size - before.sound().size
+  room = @max_length() - before.sound().size
   kept = min(input.size, room)
   room >= 0
     and output.size == input.size
@@ -105,9 +124,12 @@ spec fn Looper.has_begun_take(self, late_by: Int) -> Bool {
 
 // The take ends where the foot came down, and the loop has been going around since then.
 spec fn Looper.has_closed_take(self, before: Looper, late_by: Int) -> Bool {
+  since_cut = if before.was_cut_short() { before.unrecorded() } else { 0 }
+  length = before.sound().size + since_cut - late_by
+
   @mode == :playing
-    and 0 <= late_by < before.sound().size
-    and identical(@sound(), before.sound()[..before.sound().size - late_by])
+    and 0 < length <= before.sound().size
+    and identical(@sound(), before.sound()[..length])
     and @at() == wrap(late_by, @sound().size)
     and @unrecorded() == late_by
     and @steps().size == 0
@@ -166,4 +188,5 @@ spec fn Looper.has_undone(self, before: Looper) -> Bool {
     and @at() == wrap(before.at(), @sound().size)
     and @unrecorded() == before.tape.since(step)
     and @mode == :playing
+    and not @was_cut_short()
 }

@@ -187,23 +187,24 @@ fn Tape.add_link(edit self) {
   }
 }
 
-// Ends the first take as of `late_by` samples ago, and puts the head where it would be by now.
-pub fn Tape.close(edit self, late_by: Size = 0) {
-  require late_by < @phrase
+// Ends the first take without its last `excess` samples. That end was `late_by` samples ago, and
+// the head goes where it would be by now.
+pub fn Tape.close(edit self, excess: Size = 0, late_by: Size = 0) {
+  require excess < @phrase
   proved require @is_taking()
   claim never panics except [counter.overflow]
-  claim links_followed() <= 4 * late_by + 1
+  claim links_followed() <= 3 * excess + late_by + 1
   claim @is_looping() and @has_same_memory(old self) and @undo_steps() == 0
-  claim identical(@sound, (old @sound)[..old @sound.size - late_by])
-  claim @at() == wrap(late_by, @sound.size) and @unrecorded() == late_by
+  claim identical(@sound, (old @sound)[..old @sound.size - excess])
+  claim @is_as_closed() and @unrecorded() == late_by
 
-  @shorten(late_by)
+  @shorten(excess)
   @head = Head { link: @chain.next(@head.link) }
 
   spec closed = self
   var left = late_by
   while left > 0 {
-    invariant links_followed() <= 4 * late_by + 1 - left
+    invariant links_followed() <= 3 * excess + late_by + 1 - left
     invariant left <= late_by and @is_looping() and @has_moved(closed, late_by - left)
 
     size = min(left, @left_in_chunk(@head))
@@ -211,6 +212,18 @@ pub fn Tape.close(edit self, late_by: Size = 0) {
     @advance(size)
     left -= size
   }
+}
+
+// Makes a loop that has only been played into an open take again, so that it can be closed sooner.
+pub fn Tape.reopen(edit self) {
+  proved require @is_as_closed() and @unrecorded() <= @max_length()
+  claim never panics
+  claim links_followed() <= old @time + 1
+  claim @is_taking() and @has_same_memory(old self) and identical(@sound, old @sound)
+
+  proof span.wraps_in_stages(@time, -@time, @sound.size)
+  @move_back(@time)
+  @head = Head { link: @chain.previous(@head.link) }
 }
 
 // Takes samples off the end of the first take.

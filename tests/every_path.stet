@@ -12,7 +12,14 @@ const limit = 30us
 const tries = 12
 
 // What the looper has been through.
-type Past = first_take | doubled | out_of_chunks | out_of_links | out_of_steps | cut_short
+type Past =
+  | first_take
+  | doubled
+  | out_of_chunks
+  | out_of_links
+  | out_of_steps
+  | cut_short
+  | just_cut_short
 
 type Place = just_after_start | middle | just_before_start
 type Call = quiet_block | loud_block | press | late_press | double | undo | clear
@@ -84,15 +91,15 @@ fn Stage.perform(edit self, scene: Scene) {
 
 // Goes from the start of the first take to the start of a loop that's playing.
 fn Stage.go_through(edit self, past: Past) {
-  if past == :cut_short {
-    @play(4 * phrase, :loud_block)
+  if past is :cut_short | :just_cut_short {
+    @play(if past == :cut_short { 4 * phrase } else { 2 * phrase + 1 }, :loud_block)
     return
   }
 
   @play(phrase, :loud_block)
   @make(:press)
   match past {
-    :first_take | :cut_short => {}
+    :first_take | :cut_short | :just_cut_short => {}
     :doubled => @make(:double)
     :out_of_chunks => @add_layers(2, phrase, :loud_block)
     :out_of_links => @add_layers(7, phrase, :quiet_block)

@@ -1,4 +1,4 @@
-import looper { Looper }
+import looper { Looper, Mode }
 import ./helpers { add_layer, contents, count_to, floats, listen, looping, play, small }
 
 test "late presses around the first take give the phrase that was meant, and keep its time" {
@@ -22,6 +22,19 @@ test "a late press closes the first take even if the memory has filled since the
   looper.press(late_by: 5)
   expect looper.mode == :playing and contents(looper) == count_to(30)
   expect play(edit looper, [99, 99]) == [6, 7] and contents(looper) == count_to(30)
+}
+
+test "after a take is cut short, a press begins a layer unless its foot came down by then" {
+  (late_by, mode) = each((2, Mode.overdubbing), (3, Mode.playing))
+  var looper = Looper(small), output = [F32(0); 35]
+  looper.press()
+  expect looper.process(floats(count_to(35)), edit output) == :take_cut_short
+  looper.press(late_by)
+  expect looper.mode == mode and looper.length() == 32 and looper.position() == 3
+
+  // Only the first press can close the take.
+  looper.press(late_by: 5)
+  expect looper.mode != mode and looper.length() == 32
 }
 
 test "a press from before any input reaches back into silence" {

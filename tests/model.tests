@@ -22,6 +22,8 @@ pub type Model {
   steps: List<UndoStep> = [],
   input: List<F32>,
   names_used: Int = 0,
+  // How much input there had been when the memory ended the take, until the next press.
+  cut_at: Int? = none,
   // What the layer that's being recorded has passed and changed, by place in the phrase and the
   // loop.
   passed: Set<Int> = Set(),
@@ -45,6 +47,7 @@ pub fn Model.process(edit self, input: [F32]) -> (List<F32>, Outcome) {
   for sample in input {
     if @mode == :recording and @now.sound.size == @memory_chunks() * @settings.chunk_size {
       @close(late_by: 0)
+      @cut_at = @input.size
       outcome = :take_cut_short
     }
 
@@ -66,6 +69,13 @@ pub fn Model.process(edit self, input: [F32]) -> (List<F32>, Outcome) {
 
 pub fn Model.press(edit self, late_by: Int) -> Refusal? {
   if late_by > @settings.max_late { return :too_late }
+
+  // If the foot came down first, the take goes on as if there had been room.
+  if @cut_at.take() is some(cut) and @input.size - late_by <= cut {
+    @now.sound.extend(@input[cut..])
+    @mode = :recording
+  }
+
   match @mode {
     :empty => {
       @now.sound = @input.last_items(late_by).list()
