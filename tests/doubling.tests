@@ -66,3 +66,12 @@ test "a doubling is refused without a loop, without room, or past the limit" {
   expect limited.double() fails :too_many_doublings
   expect limited.length() == 2 and limited.undo_steps() == 1
 }
+
+test "a limit on doublings that's past what the memory could hold is no limit" {
+  settings = Settings { ..Settings.for_rate(48_000, memory_seconds: 60), max_doublings: 30 }
+  var looper = looping([1], settings)
+  for _ in 0..11 { looper.double() }
+  expect looper.double() fails :too_long
+  add_layer(edit looper, count_to(2048))
+  expect contents(looper).sum() == 2048 + count_to(2048).sum()
+}
