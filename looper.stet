@@ -105,6 +105,9 @@ pub fn Looper.new(settings: Settings) -> Looper {
   claim result.settings == settings and result.mode == :empty
   claim every sample in result.recent_input() { sample == 0.0 }
 
+  // No room is set aside for laps that the memory couldn't hold, at a chunk for each.
+  claim result.tape.max_laps() <= settings.memory.ceil_div(settings.chunk_size)
+
   chunks = settings.memory.ceil_div(settings.chunk_size)
   tape = Tape.new(chunks, settings.chunk_size, 1 << settings.max_doublings, settings.max_undo_steps)
   Looper {

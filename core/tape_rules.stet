@@ -92,6 +92,9 @@ pub spec fn Tape.has_memory(
     and @history.capacity() == max_undo_steps
 }
 
+// How many laps each link has room for.
+pub spec fn Tape.max_laps(self) -> Int { @chain.max_laps }
+
 pub spec fn Tape.has_same_memory(self, before: Tape) -> Bool {
   @chunk_size == before.chunk_size
     and @chunk_pool.size == before.chunk_pool.size
