@@ -32,7 +32,8 @@ pub data Settings {
   snap_window: Size,
   chunk_size: Size = 1024,
   max_undo_steps: Size = 64,
-  // Each link has room for a chunk's number on every lap, so one more of these doubles its size.
+  // Each link has room for a chunk's number on every lap, so one more of these doubles its size,
+  // until there would be more laps than chunks.
   max_doublings: Doublings = 4,
 }
   where chunk_size >= 1,
@@ -109,7 +110,8 @@ pub fn Looper.new(settings: Settings) -> Looper {
   claim result.tape.max_laps() <= settings.memory.ceil_div(settings.chunk_size)
 
   chunks = settings.memory.ceil_div(settings.chunk_size)
-  tape = Tape.new(chunks, settings.chunk_size, 1 << settings.max_doublings, settings.max_undo_steps)
+  max_laps = min(1 << settings.max_doublings, chunks)
+  tape = Tape.new(chunks, settings.chunk_size, max_laps, settings.max_undo_steps)
   Looper {
     settings,
     mode: :empty,
@@ -295,12 +297,14 @@ pub fn Looper.double(edit self) fails Refusal {
   claim never panics
   claim links_followed() == 0
   claim succeeds
-    == ((old self).has_loop() and old @tape.has_laps_to_double() and old @tape.has_room_to_double())
+    == ((old self).has_loop()
+      and 2 * old @tape.laps <= 1 << @settings.max_doublings
+      and old @tape.has_room_to_double())
   claim if fails { identical(self, old self) } else { @has_doubled(old self) }
   claim identical(@recent_input(), (old self).recent_input())
 
   if @mode is :empty | :recording { fail :no_loop }
-  if not @tape.has_laps_to_double() { fail :too_many_doublings }
+  if 2 * @tape.laps > 1 << @settings.max_doublings { fail :too_many_doublings }
   if not @tape.has_room_to_double() { fail :too_long }
   @tape.double(to_second_half: @is_ahead_of_start(0))
   if @mode is not :playing { @tape.begin_layer() }

@@ -35,10 +35,11 @@ spec fn Looper.max_length(self) -> Int {
 }
 
 spec fn Looper.is_valid(self) -> Bool {
+  chunks = @settings.memory.ceil_div(@settings.chunk_size)
   @tape.has_memory(
-    @settings.memory.ceil_div(@settings.chunk_size),
+    chunks,
     @settings.chunk_size,
-    1 << @settings.max_doublings,
+    min(1 << @settings.max_doublings, chunks),
     @settings.max_undo_steps,
   )
     and @recent_input().size >= @settings.max_late + @settings.snap_window

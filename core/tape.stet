@@ -39,7 +39,7 @@ pub type Tape {
   // The length of the first take.
   phrase: Size = 0,
   // How many times the loop goes around the chain.
-  laps: Size = 1,
+  pub readonly laps: Size = 1,
   head: Head = Head {},
   // The head's time, in samples since the first take ended, and the end of the last input that's in
   // the loop.
@@ -487,8 +487,6 @@ fn Tape.copy_chunk(edit self) {
   }
 }
 
-pub fn Tape.has_laps_to_double(self) -> Bool { 2 * @laps <= @chain.max_laps }
-
 // The doubled loop has to fit even with no chunk shared, or a layer could find none to copy into.
 pub fn Tape.has_room_to_double(self) -> Bool {
   proof if @is_closed() { doubling_fits(self) }
@@ -498,7 +496,7 @@ pub fn Tape.has_room_to_double(self) -> Bool {
 // Makes the loop twice as long, with the head at the same place in either half. This ends any
 // layer.
 pub fn Tape.double(edit self, to_second_half: Bool) {
-  require @has_laps_to_double(), @has_room_to_double()
+  require 2 * @laps <= @chain.max_laps, @has_room_to_double()
   proved require @is_looping()
   claim never panics
   claim @is_looping() and @has_same_memory(old self) and @has_saved(old self)

@@ -58,7 +58,7 @@ fn random_settings(edit rng: random.Rng) -> Settings {
     snap_window: rng.below(5),
     chunk_size: 1 + rng.below(5),
     max_undo_steps: 1 + rng.below(12),
-    max_doublings: rng.below(5),
+    max_doublings: if rng.below(6) == 0 { 30 } else { rng.below(5) },
   }
 }
 
