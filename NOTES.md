@@ -6,7 +6,18 @@
   Here the notes win: they stay in the layer, as a pickup or a tail. So a snap only ever makes a layer
   longer.
 - **May a doubled loop be longer than the memory?** Sharing would allow it, but a later layer could then
-  find no room in the middle of a note. Here that doubling is refused.
+  find no room in the middle of a note. Here that doubling is refused. So is one that fits only to the
+  sample, such as 30 s in 60 s at 48 kHz, since each lap takes whole chunks.
+- **Should a late press that ends a layer take back what was played since the foot came down?** Here it
+  doesn't, so up to `max_late` of whatever follows stays in the layer, even past the loop's start. Taking
+  it back would make up for the late press, but would remove notes that were already played.
+- **Should the press after a take is cut short begin a layer?** The player may mean it to close the take.
+  Here it begins a layer if the foot came down after the memory was full, and with no room for an undo
+  step that layer soon can't be undone. The looper could ignore that press instead.
+- **Should a doubling just before the start wait for it?** Here it copies the loop at once, so a layer's
+  last notes before the start are only in the second half, as an undo step of their own.
+- **Should quiet stretches of a layer cost undo steps?** Here they use links. With 60 s of memory and a
+  20 s loop, whole passes of one short note each leave 10 steps, with two thirds of the chunks free.
 
 ## What must always hold
 1. Undo gives me back the loop that I had before, sample for sample.
@@ -14,8 +25,8 @@
    foot was late or the press snapped.
 3. When memory runs short I lose undo steps, oldest first, and never any sound of the loop.
 4. A layer copies only the chunks that it changes, and doubling copies none.
-5. The audio never waits for the looper: nothing is allocated or freed after it's made, and no block or
-   press takes more work because the loop is longer.
+5. The audio never waits for the looper: nothing is allocated or freed after it's made, and the
+   settings bound the work of each block and press, however long the loop is.
 
 ## Other rules
 - The first take isn't an undo step. `clear` removes it, and can't be undone. There's no redo.

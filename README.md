@@ -2,7 +2,7 @@
 
 A loop recorder for practicing musicians, as a Stet package. Record a phrase, play layers over it as it
 repeats, double it, and undo. It's made to run in an audio callback: all of its memory is set aside at
-the start, and no block or press takes more work because the loop is longer.
+the start, and the settings bound the work of each block and press, however long the loop is.
 
 ## Using it
 
@@ -35,26 +35,28 @@ so pass pedal events to your audio callback and make them there, between blocks.
 
 | Call | What it does |
 |-|-|
-| `process(input, edit output)` | Takes a block of any size, and gives the loop's sound, without the input. It returns `:take_cut_short` if the first take filled the memory and became the loop. |
-| `press(late_by = 0)` | The pedal. It begins the first take, then closes it, and then begins and ends layers in turn. `late_by` is how long ago the foot came down. |
+| `process(input, edit output)` | Takes a block of any size, and gives the loop's sound, without the input. It returns `:take_cut_short` if the first take filled the memory and became the loop. Show the player that, as their next press will begin a layer. |
+| `press(late_by = 0)` | The pedal. It begins the first take, then closes it, and then begins and ends layers in turn. `late_by` is how long ago the foot came down. A layer that's ended late keeps what was played in that time. |
 | `double()` | Repeats the loop to twice its length, so that later layers can differ between the halves. |
 | `undo()` | Takes back the newest layer or doubling, and plays on from the same place. |
 | `clear()` | Erases the loop and its undo steps. |
-| `copy_to(edit output)` | Copies out the whole loop, once the first take is closed. Its work does grow with the loop. |
+| `copy_to(edit output)` | Copies out the whole loop, once the first take is closed. Its work does grow with the loop (about 1 ms for a minute at 48 kHz), so it can hold up the audio. |
 | `mode`, `length()`, `position()`, `undo_steps()`, `used_chunks()` | For a display. |
 
 `press`, `double` and `undo` fail with a `Refusal` when they can't be done, and then change nothing.
 
 | Setting | From `for_rate` | What it is |
 |-|-|-|
-| `memory` | as given | The longest loop. What the loop doesn't use holds undo steps. |
+| `memory` | as given | The longest loop. What the loop doesn't use holds undo steps, so allow twice the loop to undo a whole pass. Each repeat of a doubled phrase counts as whole chunks. |
 | `max_late` | 250 ms | The largest `late_by`. |
 | `snap_window` | 100 ms | A layer that's begun this soon after the loop's start reaches back to it, and one that's ended this soon before the start runs on to it. |
 | `chunk_size` | 1,024 | How many samples are copied at a time. |
 | `max_undo_steps` | 64 | One more pushes out the oldest. |
 | `max_doublings` | 4 | How often a loop can be doubled. |
 
-With those settings, a minute of memory at 48 kHz takes about 13 MB.
+With those settings, a minute of memory at 48 kHz takes about 13 MB. Of that, the links take 16 bytes
+for each chunk and each lap that `max_doublings` allows, up to a lap for each chunk. So raising it is
+costly: that minute takes 22 MB with 8 doublings, and 132 MB with 12 or more.
 
 ## The demo
 
@@ -85,16 +87,18 @@ does, and proved.stet has the promises as short sessions. "The same" means every
 NaNs count as one.
 
 - **What you hear is the loop.** The first take is kept as it was played, from where the foot came down
-  to where it came down again, or until the memory was full. `process` plays it with no gap, whatever the
-  size of the blocks, and `copy_to` gives the same samples.
+  to where it came down again, or until the memory was full if that came first. `process` plays it with
+  no gap, whatever the size of the blocks, and `copy_to` gives the same samples.
 - **Undo is exact.** It brings back the same loop as before the newest layer or doubling, and plays on
   from the same place. It's refused only when no step is left.
 - **Each note of a layer is in the loop once, in its place,** however quiet it is. A late press adds the
   input since the foot came down, or since the loop's start if it snaps, but never reaches back past
-  input that's already in the loop. A layer that's ended just before the start runs on to it, and no further.
+  input that's already in the loop. A layer that's ended just before the start runs on to it, and no
+  further, unless the press arrives after the start. Then it stops when the press arrives.
 - **A shortage of memory never costs sound.** A layer always finds room, and changes no sample but those
   that it plays a sound over. Undo steps go oldest first, and only past `max_undo_steps` or when the
-  chunks or links that have been acquired leave no room for them.
+  chunks or links that have been acquired leave no room for them. That can include the step of the layer
+  that's being recorded.
 - **Doubling** gives the same loop twice. Neither it nor a silent block copies a chunk.
 - **A refused call changes nothing.**
 - **A good call can't panic.** That covers every call on a looper once it's made. The one exception is a
@@ -110,12 +114,15 @@ from past full scale down to the faintest:
 - A layer with sound in it copies only the chunks that it adds sound to, and each just once. So it's
   only tested that undo steps last as long as they could, and that `used_chunks` is right.
 - Which doublings are refused for `max_doublings` or for memory, and which `Refusal` a call gives.
+- From any state but the end of a layer, a late press gives the loop that a press on time would have.
+  proved.stet has that only for closing the take, and for a layer that doesn't snap.
 
 Bounded work is proved only for moves along the chain, which are counted as calls of `Chain.next` and
-`Chain.previous`. Other work is timed by scripts. One makes every kind of call in every mode, near the
-start and away from it, with memory to spare and without, on a loop of 100,000 chunks. Another times the
-main calls on a million. A third checks every sample of a session with twenty minutes of memory, and
-that it causes next to no page faults.
+`Chain.previous`. Copying a link also takes a step for each lap, so that grows as the loop is doubled, up
+to the limit that `max_doublings` sets. Other work is timed by scripts, on loops that are doubled at most
+once. One makes every kind of call in every mode, near the start and away from it, with memory to spare
+and without, on a loop of 100,000 chunks. Another times the main calls on a million. A third checks every
+sample of a session with twenty minutes of memory, and that it causes next to no page faults.
 
 Checked at run time, with a panic: settings that are out of range or too large to allocate, a buffer of
 the wrong size, and `copy_to` during the first take.

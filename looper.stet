@@ -82,7 +82,7 @@ Refusal is Shown {
       :nothing_to_undo => "there's no step left to undo"
       :no_loop => "there's no loop yet"
       :too_many_doublings => "the loop has been doubled as often as max_doublings allows"
-      :too_long => "the doubled loop would be longer than the memory setting"
+      :too_long => "the doubled loop wouldn't fit in the memory, at whole chunks for each lap"
     }
   }
 }
