@@ -35,6 +35,8 @@ pub data Settings {
   // Each link has room for a chunk's number on every lap, so one more of these doubles its size,
   // until there would be more laps than chunks.
   max_doublings: Doublings = 4,
+  // The longest round trip that can be set.
+  max_round_trip: Size = 0,
 }
   where chunk_size >= 1,
     1 <= memory <= max_chunks * chunk_size,
@@ -42,19 +44,21 @@ pub data Settings {
     max_undo_steps >= 1
 
 // Settings for a player's foot: a press may be a quarter of a second late, and snaps from within a
-// tenth of a second.
+// tenth of a second. The sound card's round trip may be half a second.
 pub fn Settings.for_rate(sample_rate: Size, memory_seconds: Size) -> Settings {
   require sample_rate >= 1, memory_seconds >= 1
   claim result.memory == sample_rate * memory_seconds
 
-  // These are 250 ms and 100 ms, rounded down to whole samples.
+  // These are 250 ms, 100 ms and 500 ms, rounded down to whole samples.
   claim result.max_late == sample_rate * 250 / 1000
   claim result.snap_window == sample_rate * 100 / 1000
+  claim result.max_round_trip == sample_rate * 500 / 1000
 
   Settings {
     memory: sample_rate * memory_seconds,
     max_late: sample_rate / 4,
     snap_window: sample_rate / 10,
+    max_round_trip: sample_rate / 2,
   }
 }
 
@@ -73,6 +77,7 @@ pub type Refusal =
   | no_loop
   | too_many_doublings
   | too_long
+  | round_trip_too_long
 
 Refusal is Shown {
   fn text(self) -> Text {
@@ -83,6 +88,7 @@ Refusal is Shown {
       :no_loop => "there's no loop yet"
       :too_many_doublings => "the loop has been doubled as often as max_doublings allows"
       :too_long => "the doubled loop wouldn't fit in the memory, at whole chunks for each lap"
+      :round_trip_too_long => "the round trip is longer than max_round_trip allows"
     }
   }
 }
@@ -94,6 +100,8 @@ pub type Outcome =
 pub unique type Looper {
   pub readonly settings: Settings,
   pub readonly mode: Mode,
+  // How long sound takes to leave the sound card and come back. The output runs this far ahead.
+  pub readonly round_trip: Size = 0,
   tape: Tape,
   recent: Recent,
   // The memory ended the first take, and a late press may yet close it sooner.
@@ -120,8 +128,8 @@ pub fn Looper.new(settings: Settings) -> Looper {
   }
 }
 
-// Takes a block of input, of any size, and fills `output` with the loop. The input isn't passed
-// through, so add it to the output if the player needs to hear it.
+// Takes a block of input, of any size, and fills `output` with the loop, from a round trip past the
+// position. The input isn't passed through, so add it to the output if the player needs to hear it.
 pub fn Looper.process(edit self, input: [F32], edit output: [F32]) -> Outcome {
   require output.size == input.size
   claim terminates
@@ -142,8 +150,8 @@ pub fn Looper.process(edit self, input: [F32], edit output: [F32]) -> Outcome {
   match @mode {
     :empty => output.fill(0.0)
     :recording => return @record(input, edit output)
-    :playing => @tape.play(edit output)
-    :overdubbing => @tape.overdub(input, edit output)
+    :playing => @tape.play_ahead(@round_trip, edit output)
+    :overdubbing => @tape.overdub_ahead(@round_trip, input, edit output)
     :finishing => @finish_layer(input, edit output)
   }
 
@@ -166,7 +174,7 @@ fn Looper.record(edit self, input: [F32], edit output: [F32]) -> Outcome {
   @tape.close()
   @mode = :playing
   @is_cut_short = true
-  @tape.play(edit output[size..])
+  @tape.play_ahead(@round_trip, edit output[size..])
   :take_cut_short
 }
 
@@ -178,19 +186,19 @@ fn Looper.finish_layer(edit self, input: [F32], edit output: [F32]) {
 
   until_start = @length() - @position()
   size = min(input.size, until_start)
-  @tape.overdub(input[..size], edit output[..size])
+  @tape.overdub_ahead(@round_trip, input[..size], edit output[..size])
   proof span.wraps_on(old @at(), size, input.size - size, @tape.sound.size)
-  @tape.play(edit output[size..])
+  @tape.play_ahead(@round_trip, edit output[size..])
   if size == until_start { @mode = :playing }
 }
 
 // The foot pedal. The first press begins the first take, and the second closes it into a loop.
 // After that, presses begin and end layers in turn.
 //
-// `late_by` says how long ago the foot came down, as when the pedal's message was delayed or fell
-// inside the last block. A take or a layer then begins back there, with what's been played since,
-// and the first take ends back there, even if it has been cut short since. A layer that's ended
-// late keeps all that it has recorded.
+// `late_by` says how long ago the foot came down, counted back along the input, as when the pedal's
+// message was delayed or fell inside the last block. A take or a layer then begins back there, with
+// what's been played since, and the first take ends back there, even if it has been cut short
+// since. A layer that's ended late keeps all that it has recorded.
 //
 // A layer that's begun just after the loop's start reaches back to it, and one that's ended just
 // before the start runs on to it. Notes between the press and the start are kept in every case.
@@ -342,6 +350,14 @@ pub fn Looper.clear(edit self) {
   @is_cut_short = false
 }
 
+// Says how long sound takes to leave the sound card and come back. The output then runs that far
+// ahead, so that a note played in time with it lands on the sample that was heard. The output jumps
+// when this changes, but the position stays.
+pub fn Looper.set_round_trip(edit self, round_trip: Size) fails Refusal {
+  if round_trip > @settings.max_round_trip { fail :round_trip_too_long }
+  @round_trip = round_trip
+}
+
 // The loop's length, or during the first take, how much has been recorded.
 pub fn Looper.length(self) -> Size {
   claim result == @sound().size
@@ -349,7 +365,7 @@ pub fn Looper.length(self) -> Size {
   @tape.length()
 }
 
-// Where in the loop the next block begins. It's 0 until there's a loop.
+// Where in the loop the next input lands. It's 0 until there's a loop.
 pub fn Looper.position(self) -> Size {
   claim never panics
   claim result == @at()

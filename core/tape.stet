@@ -200,18 +200,15 @@ pub fn Tape.close(edit self, excess: Size = 0, late_by: Size = 0) {
 
   @shorten(excess)
   @head = Head { link: @chain.next(@head.link) }
+  @skip(late_by)
+}
 
-  spec closed = self
-  var left = late_by
-  while left > 0 {
-    invariant links_followed() <= 3 * excess + late_by + 1 - left
-    invariant left <= late_by and @is_looping() and @has_moved(closed, late_by - left)
+// Moves the head on, without playing what it passes.
+pub fn Tape.skip(edit self, distance: Size) {
+  proved require @is_looping()
 
-    size = min(left, @left_in_chunk(@head))
-    proof span.wraps_in_stages(late_by - left, size, @sound.size)
-    @advance(size)
-    left -= size
-  }
+  @head = @far_ahead(distance)
+  @time = counter.add(@time, distance)
 }
 
 // Makes a loop that has only been played into an open take again, so that it can be closed sooner.
@@ -305,6 +302,28 @@ pub fn Tape.play(edit self, edit output: [F32]) {
   }
 }
 
+// Like `play`, but the output is from `lead` samples past the head.
+pub fn Tape.play_ahead(edit self, lead: Size, edit output: [F32]) {
+  proved require @is_looping()
+
+  if lead == 0 { return @play(edit output) }
+  @peek(lead % @length(), edit output)
+  @skip(output.size)
+}
+
+// Reads the loop from `lead` samples past the head, which stays where it is.
+fn Tape.peek(self, lead: Size, edit output: [F32]) {
+  proved require @is_looping()
+
+  var head = @far_ahead(lead), done = 0
+  while done < output.size {
+    size = min(output.size - done, @left_in_chunk(head))
+    output[done..done + size].copy_from(@sound_at(head, size))
+    head = @moved_on(head, size)
+    done += size
+  }
+}
+
 // Begins a layer, with the head moved back by `samples_ago`. Until the layer ends, only `catch_up`
 // and `overdub` may move the head, since the links that it replaces have to form one arc.
 pub fn Tape.begin_layer(edit self, samples_ago: Size = 0) {
@@ -321,7 +340,7 @@ pub fn Tape.begin_layer(edit self, samples_ago: Size = 0) {
   proof layer_rules.begins_with_nothing(@version(), @saved)
 }
 
-// Adds input from before the press that began the layer.
+// Adds input and plays nothing, as for input from before the press that began the layer.
 pub fn Tape.catch_up(edit self, input: [F32]) {
   proved require @is_layering()
   claim never panics except [counter.overflow]
@@ -366,6 +385,25 @@ pub fn Tape.overdub(edit self, input: [F32], edit output: [F32]) {
     proof layers_on(old self, so_far, self, input[..done], input[done..done + size])
     done += size
   }
+}
+
+// Like `overdub`, but the output is from `lead` samples past the head.
+pub fn Tape.overdub_ahead(edit self, lead: Size, input: [F32], edit output: [F32]) {
+  require output.size == input.size
+  proved require @is_layering()
+
+  if lead == 0 { return @overdub(input, edit output) }
+
+  // The output has none of this input until it comes round to where the head is now.
+  ahead = lead % @length()
+  untouched = min(input.size, @length() - ahead)
+  @peek(ahead, edit output[..untouched])
+
+  // From then on it follows the head, and is each sample that the head passed plus the input there.
+  heard_again = input.size - untouched
+  @overdub(input[..heard_again], edit output[untouched..])
+  mix.add(edit output[untouched..], input[..heard_again])
+  @catch_up(input[heard_again..])
 }
 
 // Adds input that fits in the head's chunk, and moves the head past it.
@@ -735,6 +773,20 @@ fn Tape.end_of_previous_chunk(self, head: Head) -> Head {
   in_phrase = position % @phrase
   link = @chain.previous(head.link)
   Head { link, lap: position / @phrase, in_phrase, in_chunk: in_phrase % @chunk_size }
+}
+
+// The place that's `distance` samples past the head.
+fn Tape.far_ahead(self, distance: Size) -> Head {
+  proved require @is_looping()
+
+  var head = @head, left = distance
+  while left > 0 {
+    size = min(left, @left_in_chunk(head))
+    head = @moved_on(head, size)
+    left -= size
+  }
+
+  head
 }
 
 fn Tape.moved_on(self, head: Head, size: Size) -> Head {

@@ -1,9 +1,18 @@
 // Most examples write samples as whole numbers, which are easy to read and add up exactly.
 
-import looper { Looper, Settings }
+import looper { Looper, Outcome, Settings }
 
 // Has room for eight chunks of four samples.
 pub const small = Settings { memory: 32, max_late: 10, snap_window: 0, chunk_size: 4 }
+
+// Allows a round trip of three samples.
+pub const with_round_trip = Settings {
+  memory: 64,
+  max_late: 4,
+  snap_window: 0,
+  chunk_size: 2,
+  max_round_trip: 3,
+}
 
 // Processes one block, and returns what the player hears.
 pub fn play(edit looper: Looper, input: [Int]) -> List<Int> {
@@ -14,6 +23,18 @@ pub fn play_audio(edit looper: Looper, input: [F32]) -> List<F32> {
   var output = List.filled(input.size, F32(-1))
   expect looper.process(input, edit output) == :ok
   output
+}
+
+// Returns what the player hears, and what the blocks reported other than `:ok`.
+pub fn play_in_blocks(edit looper: Looper, input: [F32], size: Size) -> (List<F32>, List<Outcome>) {
+  var output = List.filled(input.size, F32(-1)), reports = List<Outcome>()
+  for start in 0..input.size by size {
+    end = min(start + size, input.size)
+    outcome = looper.process(input[start..end], edit output[start..end])
+    if outcome != :ok { reports.push(outcome) }
+  }
+
+  (output, reports)
 }
 
 // Processes one block of silence.

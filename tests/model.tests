@@ -18,6 +18,7 @@ pub type Model {
   settings: Settings,
   pub readonly mode: Mode = :empty,
   pub readonly position: Int = 0,
+  pub readonly round_trip: Int = 0,
   now: Version = Version {},
   steps: List<UndoStep> = [],
   input: List<F32>,
@@ -58,7 +59,7 @@ pub fn Model.process(edit self, input: [F32]) -> (List<F32>, Outcome) {
       continue
     }
 
-    output.push(@now.sound[@position])
+    output.push(@now.sound[@place(@round_trip)])
     if @mode != :playing { @add(@input.size - 1, @position) }
     @position = (@position + 1) % @now.sound.size
     if @mode == :finishing and @position == 0 { @mode = :playing }
@@ -128,7 +129,15 @@ pub fn Model.undo(edit self) -> Refusal? {
   none
 }
 
-pub fn Model.clear(edit self) { self = Model { settings: @settings, input: @input } }
+pub fn Model.clear(edit self) {
+  self = Model { settings: @settings, input: @input, round_trip: @round_trip }
+}
+
+pub fn Model.set_round_trip(edit self, round_trip: Int) -> Refusal? {
+  if round_trip > @settings.max_round_trip { return :round_trip_too_long }
+  @round_trip = round_trip
+  none
+}
 
 fn Model.close(edit self, late_by: Int) {
   @now.sound.truncate(@now.sound.size - late_by)

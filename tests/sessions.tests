@@ -5,7 +5,7 @@ import random
 import ./helpers { audio_of }
 import ./model { Model }
 
-type Action = play(List<F32>) | press(Few) | double | undo | clear
+type Action = play(List<F32>) | press(Few) | double | undo | clear | set_round_trip(Few)
 type Few = Int where 0 <= it <= 8
 
 // Returns the looper as the session leaves it.
@@ -26,9 +26,13 @@ fn check_session(settings: Settings, actions: [Action]) -> Looper {
         looper.clear()
         model.clear()
       }
+      :set_round_trip(size) => {
+        expect refusal_of(() => looper.set_round_trip(size)) == model.set_round_trip(size)
+      }
     }
 
     expect looper.mode == model.mode and looper.position() == model.position
+    expect looper.round_trip == model.round_trip
     expect looper.length() == model.sound().size
     expect looper.undo_steps() == model.undo_steps()
     expect looper.used_chunks() == model.used_chunks()
@@ -59,6 +63,7 @@ fn random_settings(edit rng: random.Rng) -> Settings {
     chunk_size: 1 + rng.below(5),
     max_undo_steps: 1 + rng.below(12),
     max_doublings: if rng.below(6) == 0 { 30 } else { rng.below(5) },
+    max_round_trip: if rng.below(4) == 0 { 0 } else { rng.below(10) },
   }
 }
 
@@ -73,12 +78,13 @@ fn random_block(edit rng: random.Rng) -> List<F32> {
 }
 
 fn random_action(edit rng: random.Rng) -> Action {
-  match rng.below(50) {
+  match rng.below(53) {
     0..=22 => :play(random_block(edit rng))
     23..=32 => :press(0)
     33..=38 => :press(rng.below(9))
     39..=42 => :double
     43..=48 => :undo
+    49..=51 => :set_round_trip(rng.below(9))
     else => :clear
   }
 }

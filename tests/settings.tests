@@ -11,7 +11,13 @@ test "the settings for a sample rate are those in the README" {
     chunk_size: 1024,
     max_undo_steps: 64,
     max_doublings: 4,
+    max_round_trip: 22_050,
   }
+}
+
+test "the longest round trip is rounded down, and is 0 if it's left out" {
+  expect Settings.for_rate(11_025, memory_seconds: 1).max_round_trip == 5_512
+  expect Settings { memory: 1, max_late: 0, snap_window: 0 }.max_round_trip == 0
 }
 
 // At this rate, a sample is a millisecond.
