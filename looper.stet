@@ -10,6 +10,7 @@ part rules
 
 import ./core/chain { links_followed }
 import ./core/counter
+import ./core/measurement { Measurement }
 import ./core/mix { heard, layered }
 import ./core/recent { Recent }
 import ./core/snap
@@ -35,7 +36,7 @@ pub data Settings {
   // Each link has room for a chunk's number on every lap, so one more of these doubles its size,
   // until there would be more laps than chunks.
   max_doublings: Doublings = 4,
-  // The longest round trip that can be set.
+  // The longest round trip that can be set or measured.
   max_round_trip: Size = 0,
 }
   where chunk_size >= 1,
@@ -78,6 +79,8 @@ pub type Refusal =
   | too_many_doublings
   | too_long
   | round_trip_too_long
+  | still_recording
+  | measuring
 
 Refusal is Shown {
   fn text(self) -> Text {
@@ -89,6 +92,8 @@ Refusal is Shown {
       :too_many_doublings => "the loop has been doubled as often as max_doublings allows"
       :too_long => "the doubled loop wouldn't fit in the memory, at whole chunks for each lap"
       :round_trip_too_long => "the round trip is longer than max_round_trip allows"
+      :still_recording => "a take or a layer is still being recorded"
+      :measuring => "the round trip is being measured"
     }
   }
 }
@@ -96,6 +101,8 @@ Refusal is Shown {
 pub type Outcome =
   | ok
   | take_cut_short  // The first take filled the memory in this block, and has become the loop.
+  | echo_found      // A measurement ended in this block, and has set the round trip.
+  | no_echo         // A measurement ended in this block, and has left the round trip as it was.
 
 pub unique type Looper {
   pub readonly settings: Settings,
@@ -106,6 +113,7 @@ pub unique type Looper {
   recent: Recent,
   // The memory ended the first take, and a late press may yet close it sooner.
   is_cut_short: Bool = false,
+  measurement: Measurement? = none,
 }
   claim @is_valid()
 
@@ -144,6 +152,32 @@ pub fn Looper.process(edit self, input: [F32], edit output: [F32]) -> Outcome {
   claim if (old self).has_loop() { @has_played(old self, input, output) }
   claim (result == :take_cut_short) == (old @mode == :recording and @mode != :recording)
   claim @was_cut_short() == ((old self).was_cut_short() or result == :take_cut_short)
+
+  if @is_measuring() { @measure(input, edit output) } else { @run(input, edit output) }
+}
+
+// Gives the measurement as much of the block as it needs. The rest is like any other block.
+fn Looper.measure(edit self, input: [F32], edit output: [F32]) -> Outcome {
+  proved require @is_measuring() and output.size == input.size
+
+  edit running = @measurement else never
+  size = min(input.size, running.left())
+  running.process(input[..size], edit output[..size])
+  @recent.add_silence(size)
+  if @mode == :playing { @tape.skip(size) }
+  if running.left() > 0 { return :ok }
+
+  echo = running.echo()
+  @measurement = none
+  if echo is some(distance) { @round_trip = distance }
+
+  // No take is being recorded, so there's none to cut short.
+  _ = @run(input[size..], edit output[size..])
+  if echo is none { :no_echo } else { :echo_found }
+}
+
+fn Looper.run(edit self, input: [F32], edit output: [F32]) -> Outcome {
+  proved require not @is_measuring() and output.size == input.size
 
   @recent.add(input)
   proof span.wraps_in_stages(@unrecorded(), input.size, @sound().size)
@@ -222,6 +256,7 @@ pub fn Looper.press(edit self, late_by: Size = 0) fails Refusal {
     }
   }
 
+  if @is_measuring() { fail :measuring }
   if late_by > @settings.max_late { fail :too_late }
   match @mode {
     :empty => @begin_take(late_by)
@@ -311,6 +346,7 @@ pub fn Looper.double(edit self) fails Refusal {
   claim if fails { identical(self, old self) } else { @has_doubled(old self) }
   claim identical(@recent_input(), (old self).recent_input())
 
+  if @is_measuring() { fail :measuring }
   if @mode is :empty | :recording { fail :no_loop }
   if 2 * @tape.laps > 1 << @settings.max_doublings { fail :too_many_doublings }
   if not @tape.has_room_to_double() { fail :too_long }
@@ -330,12 +366,13 @@ pub fn Looper.undo(edit self) fails Refusal {
   claim if fails { identical(self, old self) } else { @has_undone(old self) }
   claim identical(@recent_input(), (old self).recent_input())
 
+  if @is_measuring() { fail :measuring }
   if @undo_steps() == 0 { fail :nothing_to_undo }
   @tape.undo()
   @mode = :playing
 }
 
-// Erases the loop and its undo steps.
+// Erases the loop and its undo steps. The round trip stays, and any measurement goes on.
 pub fn Looper.clear(edit self) {
   claim terminates
   claim never allocates
@@ -354,9 +391,22 @@ pub fn Looper.clear(edit self) {
 // ahead, so that a note played in time with it lands on the sample that was heard. The output jumps
 // when this changes, but the position stays.
 pub fn Looper.set_round_trip(edit self, round_trip: Size) fails Refusal {
+  if @is_measuring() { fail :measuring }
   if round_trip > @settings.max_round_trip { fail :round_trip_too_long }
   @round_trip = round_trip
 }
+
+// Begins to measure the round trip, for which the output has to reach the input. The next
+// `2 * max_round_trip + 1` samples of output are silence with a click in the middle, while any loop
+// moves on unheard. The loudest input from the click on is taken for its echo, and `process`
+// reports the end. None of that input ever gets into a loop.
+pub fn Looper.measure_round_trip(edit self) fails Refusal {
+  if @is_measuring() { fail :measuring }
+  if @mode is :recording | :overdubbing | :finishing { fail :still_recording }
+  @measurement = Measurement.new(@settings.max_round_trip)
+}
+
+pub fn Looper.is_measuring(self) -> Bool { @measurement is not none }
 
 // The loop's length, or during the first take, how much has been recorded.
 pub fn Looper.length(self) -> Size {

@@ -33,6 +33,14 @@ pub fn Recent.add(edit self, input: [F32]) {
   @next = (@next + kept.size) % @samples.size
 }
 
+pub fn Recent.add_silence(edit self, size: Size) {
+  kept = min(size, @samples.size)
+  before_end = min(kept, @samples.size - @next)
+  @samples[@next..][..before_end].fill(0.0)
+  @samples[..kept - before_end].fill(0.0)
+  @next = (@next + kept) % @samples.size
+}
+
 // Returns the newest samples in the order that they were played, as two runs.
 pub fn Recent.last(self, size: Size) -> ([F32], [F32]) {
   require size <= @samples.size

@@ -12,3 +12,12 @@ test "it has the end of all that was added" (size: SmallSize, blocks: List<Small
     }
   }
 }
+
+test "silence pushes out the oldest samples" (size: SmallSize, notes: SmallSize, gap: SmallSize) {
+  var recent = Recent.new(size)
+  played = List.filled_by(size + notes, i => F32(i + 1))
+  for block in played.chunks(1) { recent.add(block) }
+  recent.add_silence(gap)
+  (older, newer) = recent.last(size)
+  expect older.list() + newer.list() == (played + List.filled(gap, F32(0))).last_items(size)
+}

@@ -25,6 +25,8 @@ pub type Model {
   names_used: Int = 0,
   // How much input there had been when the memory ended the take, until the next press.
   cut_at: Int? = none,
+  // All that has come in during the measurement, if one is running.
+  measured: List<F32>? = none,
   // What the layer that's being recorded has passed and changed, by place in the phrase and the
   // loop.
   passed: Set<Int> = Set(),
@@ -37,6 +39,7 @@ pub fn Model.new(settings: Settings) -> Model {
 
 pub fn Model.sound(self) -> List<F32> { @now.sound }
 pub fn Model.undo_steps(self) -> Int { @steps.size }
+pub fn Model.is_measuring(self) -> Bool { @measured is not none }
 
 pub fn Model.used_chunks(self) -> Int {
   if @mode == :recording { return @now.sound.size.ceil_div(@settings.chunk_size) }
@@ -46,6 +49,15 @@ pub fn Model.used_chunks(self) -> Int {
 pub fn Model.process(edit self, input: [F32]) -> (List<F32>, Outcome) {
   var output = List<F32>(), outcome = Outcome.ok
   for sample in input {
+    if edit @measured is some(measured) {
+      output.push(if measured.size == @settings.max_round_trip { 0.5 } else { 0.0 })
+      measured.push(sample)
+      if measured.size == 2 * @settings.max_round_trip + 1 { outcome = @end_measurement() }
+      @input.push(0.0)
+      if @mode == :playing { @position = @place(1) }
+      continue
+    }
+
     if @mode == :recording and @now.sound.size == @memory_chunks() * @settings.chunk_size {
       @close(late_by: 0)
       @cut_at = @input.size
@@ -69,6 +81,7 @@ pub fn Model.process(edit self, input: [F32]) -> (List<F32>, Outcome) {
 }
 
 pub fn Model.press(edit self, late_by: Int) -> Refusal? {
+  if @is_measuring() { return :measuring }
   if late_by > @settings.max_late { return :too_late }
 
   // If the foot came down first, the take goes on as if there had been room.
@@ -109,6 +122,7 @@ pub fn Model.press(edit self, late_by: Int) -> Refusal? {
 }
 
 pub fn Model.double(edit self) -> Refusal? {
+  if @is_measuring() { return :measuring }
   if @mode is :empty | :recording { return :no_loop }
   if @now.doublings == @settings.max_doublings { return :too_many_doublings }
   if 2 * @now.chunk_names.size > @memory_chunks() { return :too_long }
@@ -122,6 +136,7 @@ pub fn Model.double(edit self) -> Refusal? {
 }
 
 pub fn Model.undo(edit self) -> Refusal? {
+  if @is_measuring() { return :measuring }
   step = @steps.pop() else return :nothing_to_undo
   @now = step.before
   @position %= @now.sound.size
@@ -130,13 +145,33 @@ pub fn Model.undo(edit self) -> Refusal? {
 }
 
 pub fn Model.clear(edit self) {
-  self = Model { settings: @settings, input: @input, round_trip: @round_trip }
+  self = Model { settings: @settings, input: @input, round_trip: @round_trip, measured: @measured }
 }
 
 pub fn Model.set_round_trip(edit self, round_trip: Int) -> Refusal? {
+  if @is_measuring() { return :measuring }
   if round_trip > @settings.max_round_trip { return :round_trip_too_long }
   @round_trip = round_trip
   none
+}
+
+pub fn Model.measure_round_trip(edit self) -> Refusal? {
+  if @is_measuring() { return :measuring }
+  if @mode is not :empty | :playing { return :still_recording }
+  @measured = []
+  none
+}
+
+fn Model.end_measurement(edit self) -> Outcome {
+  measured = @measured.take() else panic("a measurement is running")
+  levels = measured.last_items(@settings.max_round_trip + 1)
+    .map(sample => if sample.is_nan() { 0.0 } else { F64(sample).abs() })
+
+  loudest =
+    levels.find_where(level => levels.all(other => other <= level)) else panic("no level is NaN")
+  if levels[loudest] * 128.0 < 1.0 { return :no_echo }
+  @round_trip = loudest
+  :echo_found
 }
 
 fn Model.close(edit self, late_by: Int) {

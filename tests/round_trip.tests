@@ -98,6 +98,7 @@ test "the round trip can be set during a layer, and outlasts the loop" {
   expect hear(edit looper, [20, 20], block) == [6, 11]
   expect contents(looper) == [11, 12, 23, 24, 5, 6] and looper.undo_steps() == 1
   expect looper.set_round_trip(4) fails :round_trip_too_long
+  expect looper.measure_round_trip() fails :still_recording
   looper.clear()
   expect looper.round_trip == 3
 }

@@ -5,7 +5,7 @@ import random
 import ./helpers { audio_of }
 import ./model { Model }
 
-type Action = play(List<F32>) | press(Few) | double | undo | clear | set_round_trip(Few)
+type Action = play(List<F32>) | press(Few) | double | undo | clear | set_round_trip(Few) | measure
 type Few = Int where 0 <= it <= 8
 
 // Returns the looper as the session leaves it.
@@ -29,10 +29,11 @@ fn check_session(settings: Settings, actions: [Action]) -> Looper {
       :set_round_trip(size) => {
         expect refusal_of(() => looper.set_round_trip(size)) == model.set_round_trip(size)
       }
+      :measure => expect refusal_of(() => looper.measure_round_trip()) == model.measure_round_trip()
     }
 
     expect looper.mode == model.mode and looper.position() == model.position
-    expect looper.round_trip == model.round_trip
+    expect looper.round_trip == model.round_trip and looper.is_measuring() == model.is_measuring()
     expect looper.length() == model.sound().size
     expect looper.undo_steps() == model.undo_steps()
     expect looper.used_chunks() == model.used_chunks()
@@ -78,13 +79,14 @@ fn random_block(edit rng: random.Rng) -> List<F32> {
 }
 
 fn random_action(edit rng: random.Rng) -> Action {
-  match rng.below(53) {
+  match rng.below(55) {
     0..=22 => :play(random_block(edit rng))
     23..=32 => :press(0)
     33..=38 => :press(rng.below(9))
     39..=42 => :double
     43..=48 => :undo
     49..=51 => :set_round_trip(rng.below(9))
+    52..=53 => :measure
     else => :clear
   }
 }
@@ -108,8 +110,10 @@ test "a late press gives the loop that a press on time would have" (seed: u64) {
     settings = random_settings(edit rng)
     before = List.filled_by(rng.below(16), _ => random_action(edit rng))
 
-    // A layer that's ended late keeps what was played in the meantime, as NOTES.md says.
-    if check_session(settings, before).mode == :overdubbing { continue }
+    // A layer that's ended late keeps what was played in the meantime, as NOTES.md says. During a
+    // measurement, a press on time would be refused.
+    start = check_session(settings, before)
+    if start.mode == :overdubbing or start.is_measuring() { continue }
 
     delay = random_block(edit rng).first_items(settings.max_late).list()
     blocks = delay.chunks(1 + rng.below(4)).map(block => Action.play(block.list()))
