@@ -42,6 +42,13 @@ fn time_calls(seconds: Size) {
 
   report("press, 250 ms late", presses)
   report("double", doublings)
+
+  looper.measure_round_trip()
+  report("measuring", time_blocks(edit looper, sample_rate / block_size + 1))
+  looper.set_round_trip(looper.settings.max_round_trip)
+  report("playing, 500 ms ahead", time_blocks(edit looper, blocks))
+  looper.press()
+  report("overdubbing, as far", time_blocks(edit looper, blocks))
 }
 
 fn time_blocks(edit looper: Looper, count: Size) -> List<Int> {

@@ -22,8 +22,19 @@ type Past =
   | just_cut_short
 
 type Place = just_after_start | middle | just_before_start
-type Call = quiet_block | loud_block | press | late_press | double | undo | clear
-data Scene { past: Past, mode: Mode, place: Place, call: Call }
+
+type Call =
+  | quiet_block
+  | loud_block
+  | press
+  | late_press
+  | double
+  | undo
+  | clear
+  | set_round_trip
+  | measure
+
+data Scene { past: Past, mode: Mode, place: Place, round_trip: Size, call: Call }
 
 type Stage { looper: Looper, best: List<Duration> = [], calls_made: Size = 0 }
 
@@ -35,6 +46,7 @@ fn main() {
     chunk_size: 1,
     max_undo_steps: 10,
     max_doublings: 1,
+    max_round_trip: block_size,
   }
 
   var stage = Stage { looper: Looper(settings) }
@@ -42,7 +54,9 @@ fn main() {
     for mode in Mode.all {
       for place in Place.all {
         if not can_happen(past, mode, place) { continue }
-        for call in Call.all { stage.check(Scene { past, mode, place, call }) }
+        for round_trip in [0, block_size] {
+          for call in Call.all { stage.check(Scene { past, mode, place, round_trip, call }) }
+        }
       }
     }
   }
@@ -72,6 +86,7 @@ fn Stage.check(edit self, scene: Scene) {
 
 fn Stage.perform(edit self, scene: Scene) {
   @make(:clear)
+  @make(:set_round_trip, 0)
   @make(:press)
   if scene.mode == :recording {
     // A take that's at the end of the memory is cut short by the next block.
@@ -85,7 +100,10 @@ fn Stage.perform(edit self, scene: Scene) {
   }
 
   if @looper.mode != scene.mode { panic("{scene} wasn't reached") }
+  @make(:set_round_trip, scene.round_trip)
   @make(scene.call)
+
+  // A measurement ends in the middle of the last of these blocks.
   @play(3 * block_size, :loud_block)
 }
 
@@ -140,6 +158,8 @@ fn Stage.make(edit self, call: Call, size: Int = block_size) {
     :double => @looper.double() catch _ {}
     :undo => @looper.undo() catch _ {}
     :clear => @looper.clear()
+    :set_round_trip => @looper.set_round_trip(size) catch _ {}
+    :measure => @looper.measure_round_trip() catch _ {}
   }
 
   taken = Clock.monotonic() - start

@@ -35,6 +35,29 @@ fn main() {
     run(edit looper, 2 * phrase, _ => 0, at => loop_at(at, layer))
   }
 
+  // The longest round trip is measured, and then one more layer is played with it.
+  round_trip = looper.settings.max_round_trip
+  measure(edit looper, round_trip)
+  run(
+    edit looper,
+    2 * phrase - looper.position(),
+    _ => 0,
+    at => {
+      loop_at((3 * round_trip + block_size + at) % (2 * phrase), layers - 2)
+    },
+  )
+
+  looper.press()
+  run(
+    edit looper,
+    2 * phrase,
+    at => 1 + at / phrase,
+    at => {
+      ahead = at + round_trip
+      loop_at(ahead % (2 * phrase), layers - 2 + ahead / (2 * phrase))
+    },
+  )
+
   faults = page_faults() - faults_before
   if faults > allowed_faults { panic("the session caused {faults} page faults") }
 }
@@ -54,6 +77,21 @@ fn run(edit looper: Looper, size: Size, played: fn(Int) -> Int, expected: fn(Int
       if sample != F32(expected(start + i)) { panic("sample {start + i} is {sample}") }
     }
   }
+}
+
+// Connects the output to the input by a cable whose delay is a whole number of blocks.
+fn measure(edit looper: Looper, delay: Size) {
+  var input = [F32(0); block_size], output = [F32(0); block_size]
+  var now = 0, click_time: Int? = none
+  looper.measure_round_trip()
+  while looper.is_measuring() {
+    input[0] = if click_time == now - delay { 0.5 } else { 0.0 }
+    _ = looper.process(input, edit output)
+    if output[0] == 0.5 { click_time = now }
+    now += block_size
+  }
+
+  if looper.round_trip != delay { panic("the round trip was measured as {looper.round_trip}") }
 }
 
 // The count is the eighth field after the program's name.
