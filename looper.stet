@@ -176,7 +176,9 @@ fn Looper.measure(edit self, input: [F32], edit output: [F32]) -> Outcome {
   if echo is none { :no_echo } else { :echo_found }
 }
 
-fn Looper.run(edit self, input: [F32], edit output: [F32]) -> Outcome {
+// Takes input from outside any measurement. As a call of its own, this made a short block 15%
+// slower.
+inline fn Looper.run(edit self, input: [F32], edit output: [F32]) -> Outcome {
   proved require not @is_measuring() and output.size == input.size
 
   @recent.add(input)
