@@ -76,7 +76,7 @@ spec fn Looper.has_recorded(self, before: Looper, input: [F32], output: [F32]) -
       @mode == :playing
         and @at() == wrap(input.size - kept, @sound().size)
         and @unrecorded() == input.size - kept
-        and @plays(output[kept..], 0)
+        and @plays(output[kept..], @round_trip)
     }
 }
 
@@ -100,9 +100,9 @@ spec fn Looper.has_played(self, before: Looper, input: [F32], output: [F32]) -> 
   output.size == input.size
     and identical(@sound(), layered(before.sound(), start, input[..added]))
     and (every i in 0..added {
-      identical(output[i], heard(before.sound(), start, input[..added], i))
+      identical(output[i], heard(before.sound(), start, input[..added], i, @round_trip))
     })
-    and @plays(output[added..], start + added)
+    and @plays(output[added..], start + added + @round_trip)
     and @at() == wrap(start + input.size, @sound().size)
     and @unrecorded() == (if added == 0 { before.unrecorded() } else { -added }) + input.size
     and @mode

@@ -20,11 +20,12 @@ pub spec fn layered(sound: [F32], start: Int, input: [F32]) -> [F32] {
   so_far.with_item_at(place, mixed(so_far[place], input[last]))
 }
 
-// What's heard at one sample of that input: the loop, with all that was played before that sample.
-pub spec fn heard(sound: [F32], start: Int, input: [F32], at: Int) -> F32 {
+// What's heard at one sample of that input: the loop, with all that was played before that sample,
+// `lead` places past where it lands.
+pub spec fn heard(sound: [F32], start: Int, input: [F32], at: Int, lead: Int) -> F32 {
   opaque
   if not 0 <= at <= input.size { return 0.0 }
-  layered(sound, start, input[..at]).get(wrap(start + at, sound.size)) else 0.0
+  layered(sound, start, input[..at]).get(wrap(start + at + lead, sound.size)) else 0.0
 }
 
 pub fn is_silent(samples: [F32]) -> Bool {
@@ -85,9 +86,67 @@ pub proof fn heard_within_a_pass(sound: [F32], start: Int, input: [F32], done: I
   require 0 <= done, 0 <= size, done + size <= input.size, place + size <= sound.size
 
   claim every at in done..done + size {
-    identical(heard(sound, start, input, at), so_far[place + at - done])
+    identical(heard(sound, start, input, at, 0), so_far[place + at - done])
   } by {
     layer_in_parts(sound, start, input[..done], input[done..at])
     layer_within_a_pass(so_far, place, input[done..at])
   }
+}
+
+// Input leaves alone the places that it hasn't come to.
+pub proof fn layer_stops_short(sound: [F32], start: Int, input: [F32], distance: Int) {
+  require 0 <= start < sound.size, input.size <= distance < sound.size
+
+  spec place = wrap(start + distance, sound.size)
+  claim identical(layered(sound, start, input)[place], sound[place])
+
+  if input.size > 0 {
+    layer_stops_short(sound, start, input[..input.size - 1], distance)
+  }
+}
+
+// Output that runs ahead has none of the input until it comes round to where that began. From then
+// on, it has what the input left there.
+pub proof fn heard_ahead(sound: [F32], start: Int, input: [F32], at: Int, lead: Int) {
+  require 0 <= start < sound.size, 0 <= at < input.size, lead >= 0
+
+  spec ahead = lead % sound.size
+  spec earlier = at - (sound.size - ahead)
+  claim identical(
+    heard(sound, start, input, at, lead),
+    if earlier < 0 {
+      sound[wrap(start + ahead + at, sound.size)]
+    } else {
+      mixed(heard(sound, start, input, earlier, 0), input[earlier])
+    },
+  )
+
+  span.wraps_past_whole_turns(start + at, lead, sound.size)
+  if earlier < 0 {
+    layer_stops_short(sound, start, input[..at], ahead + at)
+  } else {
+    passed = input[..earlier + 1]
+    since = input[earlier + 1..at]
+    next = wrap(start + passed.size, sound.size)
+    place = wrap(start + earlier, sound.size)
+    span.wraps_past_whole_turns(start + earlier, sound.size, sound.size)
+    span.wraps_in_stages(start + passed.size, sound.size - 1, sound.size)
+    prove wrap(start + at + lead, sound.size) == place
+    prove wrap(next + sound.size - 1, sound.size) == place
+    prove identical(passed + since, input[..at])
+    layer_in_parts(sound, start, passed, since)
+    layer_stops_short(layered(sound, start, passed), next, since, sound.size - 1)
+    prove identical(layered(sound, start, input[..at])[place], layered(sound, start, passed)[place])
+    prove identical(passed[..earlier], input[..earlier])
+    prove identical(
+      layered(sound, start, passed)[place],
+      mixed(layered(sound, start, input[..earlier])[place], input[earlier]),
+    )
+  }
+}
+
+// What's heard doesn't depend on what's played later.
+pub proof fn heard_so_far(sound: [F32], start: Int, input: [F32], size: Int, at: Int) {
+  require 0 <= at <= size <= input.size
+  claim identical(heard(sound, start, input[..size], at, 0), heard(sound, start, input, at, 0))
 }

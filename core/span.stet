@@ -37,6 +37,15 @@ pub proof fn wraps_in_stages(count: Int, more: Int, size: Int) {
   claim wrap(wrap(count, size) + more, size) == wrap(count + more, size)
 }
 
+pub proof fn wraps_past_whole_turns(count: Int, more: Int, size: Int) {
+  require more >= 0, size > 0
+  claim wrap(count + more % size, size) == wrap(count + more, size)
+
+  prove wrap(more, size) == more % size
+
+  wraps_in_stages(more, count, size)
+}
+
 pub proof fn wraps_on(start: Int, done: Int, more: Int, size: Int) {
   claim every i in done..=done + more {
     wrap(start + i, size) == wrap(wrap(start + done, size) + i - done, size)

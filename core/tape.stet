@@ -206,6 +206,9 @@ pub fn Tape.close(edit self, excess: Size = 0, late_by: Size = 0) {
 // Moves the head on, without playing what it passes.
 pub fn Tape.skip(edit self, distance: Size) {
   proved require @is_looping()
+  claim never panics except [counter.overflow]
+  claim links_followed() <= distance
+  claim @is_looping() and @has_moved(old self, distance)
 
   @head = @far_ahead(distance)
   @time = counter.add(@time, distance)
@@ -305,19 +308,43 @@ pub fn Tape.play(edit self, edit output: [F32]) {
 // Like `play`, but the output is from `lead` samples past the head.
 pub fn Tape.play_ahead(edit self, lead: Size, edit output: [F32]) {
   proved require @is_looping()
+  claim never panics except [counter.overflow]
+  claim links_followed() <= output.size + links_for_lead(lead, output.size)
+  claim @is_looping() and @has_moved(old self, output.size)
+  claim every i in 0..output.size {
+    identical(output[i], @sound[wrap(old @at() + lead + i, @sound.size)])
+  }
 
   if lead == 0 { return @play(edit output) }
   @peek(lead % @length(), edit output)
+  prove every i in 0..output.size {
+    identical(output[i], @sound[wrap(@at() + lead + i, @sound.size)])
+  } by {
+    span.wraps_past_whole_turns(@at() + i, lead, @sound.size)
+  }
+
   @skip(output.size)
 }
 
 // Reads the loop from `lead` samples past the head, which stays where it is.
 fn Tape.peek(self, lead: Size, edit output: [F32]) {
   proved require @is_looping()
+  claim never panics
+  claim links_followed() <= lead + output.size
+  claim every i in 0..output.size {
+    identical(output[i], @sound[wrap(@at() + lead + i, @sound.size)])
+  }
 
+  spec start = @at() + lead
   var head = @far_ahead(lead), done = 0
   while done < output.size {
+    invariant links_followed() <= lead + done
+    invariant 0 <= done <= output.size
+    invariant @is_head(head) and @at_head(head) == wrap(start + done, @sound.size)
+    invariant every i in 0..done { identical(output[i], @sound[wrap(start + i, @sound.size)]) }
+
     size = min(output.size - done, @left_in_chunk(head))
+    proof wraps_on(start, done, size, @sound.size)
     output[done..done + size].copy_from(@sound_at(head, size))
     head = @moved_on(head, size)
     done += size
@@ -367,7 +394,9 @@ pub fn Tape.overdub(edit self, input: [F32], edit output: [F32]) {
   claim never panics except [counter.overflow]
   claim links_followed() <= 3 * input.size
   claim @has_layered(old self, input)
-  claim every i in 0..input.size { identical(output[i], heard(old @sound, old @at(), input, i)) }
+  claim every i in 0..input.size {
+    identical(output[i], heard(old @sound, old @at(), input, i, 0))
+  }
 
   var done = 0
   while done < input.size {
@@ -375,7 +404,9 @@ pub fn Tape.overdub(edit self, input: [F32], edit output: [F32]) {
     invariant 0 <= done <= input.size and @has_layered(old self, input[..done])
 
     // In a block that's longer than the loop, later samples hear the earlier ones.
-    invariant every i in 0..done { identical(output[i], heard(old @sound, old @at(), input, i)) }
+    invariant every i in 0..done {
+      identical(output[i], heard(old @sound, old @at(), input, i, 0))
+    }
 
     size = min(input.size - done, @left_in_chunk(@head))
     output[done..done + size].copy_from(@sound_at(@head, size))
@@ -391,6 +422,12 @@ pub fn Tape.overdub(edit self, input: [F32], edit output: [F32]) {
 pub fn Tape.overdub_ahead(edit self, lead: Size, input: [F32], edit output: [F32]) {
   require output.size == input.size
   proved require @is_layering()
+  claim never panics except [counter.overflow]
+  claim links_followed() <= 3 * input.size + links_for_lead(lead, input.size)
+  claim @has_layered(old self, input)
+  claim every i in 0..input.size {
+    identical(output[i], heard(old @sound, old @at(), input, i, lead))
+  }
 
   if lead == 0 { return @overdub(input, edit output) }
 
@@ -403,7 +440,17 @@ pub fn Tape.overdub_ahead(edit self, lead: Size, input: [F32], edit output: [F32
   heard_again = input.size - untouched
   @overdub(input[..heard_again], edit output[untouched..])
   mix.add(edit output[untouched..], input[..heard_again])
+  spec so_far = self
   @catch_up(input[heard_again..])
+  proof layers_on(old self, so_far, self, input[..heard_again], input[heard_again..])
+  prove every i in 0..input.size {
+    identical(output[i], heard(old @sound, old @at(), input, i, lead))
+  } by {
+    mix.heard_ahead(old @sound, old @at(), input, i, lead)
+    if i >= untouched {
+      mix.heard_so_far(old @sound, old @at(), input, heard_again, i - untouched)
+    }
+  }
 }
 
 // Adds input that fits in the head's chunk, and moves the head past it.
@@ -778,10 +825,18 @@ fn Tape.end_of_previous_chunk(self, head: Head) -> Head {
 // The place that's `distance` samples past the head.
 fn Tape.far_ahead(self, distance: Size) -> Head {
   proved require @is_looping()
+  claim never panics
+  claim links_followed() <= distance
+  claim @is_head(result) and @at_head(result) == wrap(@at() + distance, @sound.size)
 
   var head = @head, left = distance
   while left > 0 {
+    invariant links_followed() <= distance - left
+    invariant left <= distance and @is_head(head)
+    invariant @at_head(head) == wrap(@at() + distance - left, @sound.size)
+
     size = min(left, @left_in_chunk(head))
+    proof span.wraps_in_stages(@at() + distance - left, size, @sound.size)
     head = @moved_on(head, size)
     left -= size
   }

@@ -107,6 +107,11 @@ pub spec fn Tape.has_same_memory(self, before: Tape) -> Bool {
 pub spec fn Tape.at(self) -> Int { @at_head(@head) }
 spec fn Tape.at_head(self, head: Head) -> Int { head.lap * @phrase + head.in_phrase }
 
+// The most extra moves along the chain that it takes to read a block from `lead` past the head.
+pub spec fn links_for_lead(lead: Int, size: Int) -> Int {
+  if lead == 0 { 0 } else { lead + size }
+}
+
 // How much of the latest input came after the last that's in the loop.
 pub spec fn Tape.since(self, snapshot: Snapshot) -> Int { @time - snapshot.recorded_until }
 
