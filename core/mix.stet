@@ -28,6 +28,13 @@ pub spec fn heard(sound: [F32], start: Int, input: [F32], at: Int, lead: Int) ->
   layered(sound, start, input[..at]).get(wrap(start + at + lead, sound.size)) else 0.0
 }
 
+pub spec fn silence(size: Int) -> [F32] {
+  claim result.size == max(size, 0)
+  claim every sample in result { identical(sample, F32(0)) }
+
+  range_list(0, size).map(_ => F32(0))
+}
+
 pub fn is_silent(samples: [F32]) -> Bool {
   claim result == every sample in samples { sample == 0.0 }
 

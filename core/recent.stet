@@ -1,5 +1,6 @@
 // The last moments of the input, which a late press reaches back into.
 
+import ./mix { silence }
 import ./resident
 
 // A ring, which begins as silence. `next` is where the next sample goes, over the oldest.
@@ -34,6 +35,9 @@ pub fn Recent.add(edit self, input: [F32]) {
 }
 
 pub fn Recent.add_silence(edit self, size: Size) {
+  claim never panics
+  claim identical(@in_order(), ((old self).in_order() + silence(size))[size..])
+
   kept = min(size, @samples.size)
   before_end = min(kept, @samples.size - @next)
   @samples[@next..][..before_end].fill(0.0)
