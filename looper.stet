@@ -10,12 +10,12 @@ part rules
 
 import ./core/chain { links_followed }
 import ./core/counter
-import ./core/measurement { Measurement }
-import ./core/mix { heard, layered }
+import ./core/measurement { Measurement, has_no_echo, is_loudest }
+import ./core/mix { heard, layered, silence }
 import ./core/recent { Recent }
 import ./core/snap
 import ./core/span { wrap }
-import ./core/tape { Snapshot, Tape, links_per_chunk, newest }
+import ./core/tape { Snapshot, Tape, links_for_lead, links_per_chunk, newest }
 
 // Links and chunks have 32-bit numbers, and there are several links for each chunk.
 const max_chunks = (1 << 32) / links_per_chunk
@@ -120,6 +120,7 @@ pub unique type Looper {
 // Sets aside all the memory that the looper will ever use.
 pub fn Looper.new(settings: Settings) -> Looper {
   claim result.settings == settings and result.mode == :empty
+  claim result.round_trip == 0 and not result.is_measuring()
   claim every sample in result.recent_input() { sample == 0.0 }
 
   // No room is set aside for laps that the memory couldn't hold, at a chunk for each.
@@ -144,14 +145,15 @@ pub fn Looper.process(edit self, input: [F32], edit output: [F32]) -> Outcome {
   claim never allocates
   claim never frees
   claim never panics except [counter.overflow]
-  claim links_followed() <= 3 * input.size + 1  // however long the loop is
-  claim identical(@recent_input(), newest((old self).recent_input() + input, @recent_input().size))
+
+  // This holds however long the loop is.
+  claim links_followed() <= 3 * input.size + 1 + 2 * links_for_lead(@round_trip, input.size)
   claim @recent_input().size == (old self).recent_input().size
-  claim if old @mode == :empty { @mode == :empty and is_silence(output) }
-  claim if old @mode == :recording { @has_recorded(old self, input, output) }
-  claim if (old self).has_loop() { @has_played(old self, input, output) }
-  claim (result == :take_cut_short) == (old @mode == :recording and @mode != :recording)
-  claim @was_cut_short() == ((old self).was_cut_short() or result == :take_cut_short)
+  claim if (old self).is_measuring() {
+    @has_measured(old self, input, output, result)
+  } else {
+    @has_run(old self, input, output, result)
+  }
 
   if @is_measuring() { @measure(input, edit output) } else { @run(input, edit output) }
 }
@@ -159,11 +161,17 @@ pub fn Looper.process(edit self, input: [F32], edit output: [F32]) -> Outcome {
 // Gives the measurement as much of the block as it needs. The rest is like any other block.
 fn Looper.measure(edit self, input: [F32], edit output: [F32]) -> Outcome {
   proved require @is_measuring() and output.size == input.size
+  claim never panics except [counter.overflow]
+  claim links_followed() <= 3 * input.size + 1 + 2 * links_for_lead(@round_trip, input.size)
+  claim @recent_input().size == (old self).recent_input().size
+  claim @has_measured(old self, input, output, result)
 
   edit running = @measurement else never
   size = min(input.size, running.left())
   running.process(input[..size], edit output[..size])
   @recent.add_silence(size)
+  proof span.wraps_in_stages(@unrecorded(), size, @sound().size)
+  proof span.wraps_in_stages(@at() + size, input.size - size, @sound().size)
   if @mode == :playing { @tape.skip(size) }
   if running.left() > 0 { return :ok }
 
@@ -172,6 +180,7 @@ fn Looper.measure(edit self, input: [F32], edit output: [F32]) -> Outcome {
   if echo is some(distance) { @round_trip = distance }
 
   // No take is being recorded, so there's none to cut short.
+  proof span.wraps_ahead(old @at() + size, @round_trip, input.size - size, @sound().size)
   _ = @run(input[size..], edit output[size..])
   if echo is none { :no_echo } else { :echo_found }
 }
@@ -180,6 +189,10 @@ fn Looper.measure(edit self, input: [F32], edit output: [F32]) -> Outcome {
 // slower.
 inline fn Looper.run(edit self, input: [F32], edit output: [F32]) -> Outcome {
   proved require not @is_measuring() and output.size == input.size
+  claim never panics except [counter.overflow]
+  claim links_followed() <= 3 * input.size + 1 + 2 * links_for_lead(@round_trip, input.size)
+  claim @recent_input().size == (old self).recent_input().size
+  claim @has_run(old self, input, output, result)
 
   @recent.add(input)
   proof span.wraps_in_stages(@unrecorded(), input.size, @sound().size)
@@ -197,7 +210,7 @@ inline fn Looper.run(edit self, input: [F32], edit output: [F32]) -> Outcome {
 fn Looper.record(edit self, input: [F32], edit output: [F32]) -> Outcome {
   proved require @mode == :recording and output.size == input.size
   claim never panics except [counter.overflow]
-  claim links_followed() <= input.size + 1
+  claim links_followed() <= input.size + 1 + links_for_lead(@round_trip, input.size)
   claim @has_recorded(old self, input, output)
   claim (result == :take_cut_short) == (@mode != :recording)
   claim @was_cut_short() == (@mode != :recording)
@@ -217,13 +230,14 @@ fn Looper.record(edit self, input: [F32], edit output: [F32]) -> Outcome {
 fn Looper.finish_layer(edit self, input: [F32], edit output: [F32]) {
   proved require @mode == :finishing and output.size == input.size
   claim never panics except [counter.overflow]
-  claim links_followed() <= 3 * input.size
+  claim links_followed() <= 3 * input.size + 2 * links_for_lead(@round_trip, input.size)
   claim @has_played(old self, input, output)
 
   until_start = @length() - @position()
   size = min(input.size, until_start)
   @tape.overdub_ahead(@round_trip, input[..size], edit output[..size])
-  proof span.wraps_on(old @at(), size, input.size - size, @tape.sound.size)
+  proof span.wraps_in_stages(old @at() + size, input.size - size, @tape.sound.size)
+  proof span.wraps_ahead(old @at() + size, @round_trip, input.size - size, @tape.sound.size)
   @tape.play_ahead(@round_trip, edit output[size..])
   if size == until_start { @mode = :playing }
 }
@@ -245,10 +259,13 @@ pub fn Looper.press(edit self, late_by: Size = 0) fails Refusal {
   claim never panics except [counter.overflow]
   claim links_followed() <= 4 * (late_by + @settings.snap_window) + 1
   claim fails
-    == (late_by > @settings.max_late
+    == ((old self).is_measuring()
+      or late_by > @settings.max_late
       or (old @mode == :recording and late_by >= (old self).sound().size))
+  claim if (old self).is_measuring() { fails :measuring }
   claim if fails { identical(self, old self) }
   claim identical(@recent_input(), (old self).recent_input())
+  claim @keeps_round_trip(old self)
   claim if succeeds {
     not @was_cut_short() and match (old self).mode_at_foot(late_by) {
       :empty => @has_begun_take(late_by)
@@ -270,7 +287,7 @@ pub fn Looper.press(edit self, late_by: Size = 0) fails Refusal {
 }
 
 fn Looper.begin_take(edit self, late_by: Size) {
-  proved require @mode == :empty and late_by <= @settings.max_late
+  proved require not @is_measuring() and @mode == :empty and late_by <= @settings.max_late
   claim never panics except [counter.overflow]
   claim links_followed() <= late_by
   claim @has_begun_take(late_by)
@@ -303,7 +320,7 @@ fn Looper.close_cut_take(edit self, late_by: Size) {
 }
 
 fn Looper.begin_layer(edit self, late_by: Size) {
-  proved require @has_loop() and late_by <= @settings.max_late
+  proved require not @is_measuring() and @has_loop() and late_by <= @settings.max_late
   claim never panics except [counter.overflow]
   claim links_followed() <= 4 * (late_by + @settings.snap_window)
   claim @has_begun_layer(old self, late_by)
@@ -342,11 +359,14 @@ pub fn Looper.double(edit self) fails Refusal {
   claim never panics
   claim links_followed() == 0
   claim succeeds
-    == ((old self).has_loop()
+    == (not (old self).is_measuring()
+      and (old self).has_loop()
       and 2 * old @tape.laps <= 1 << @settings.max_doublings
       and old @tape.has_room_to_double())
+  claim if (old self).is_measuring() { fails :measuring }
   claim if fails { identical(self, old self) } else { @has_doubled(old self) }
   claim identical(@recent_input(), (old self).recent_input())
+  claim @keeps_round_trip(old self)
 
   if @is_measuring() { fail :measuring }
   if @mode is :empty | :recording { fail :no_loop }
@@ -364,9 +384,11 @@ pub fn Looper.undo(edit self) fails Refusal {
   claim never frees
   claim never panics
   claim links_followed() <= 2
-  claim fails == ((old self).steps().size == 0)
+  claim fails == ((old self).is_measuring() or (old self).steps().size == 0)
+  claim if (old self).is_measuring() { fails :measuring }
   claim if fails { identical(self, old self) } else { @has_undone(old self) }
   claim identical(@recent_input(), (old self).recent_input())
+  claim @keeps_round_trip(old self)
 
   if @is_measuring() { fail :measuring }
   if @undo_steps() == 0 { fail :nothing_to_undo }
@@ -383,6 +405,7 @@ pub fn Looper.clear(edit self) {
   claim links_followed() == 0
   claim @mode == :empty and @sound().size == 0 and @steps().size == 0
   claim identical(@recent_input(), (old self).recent_input())
+  claim @keeps_round_trip(old self)
 
   @tape.clear()
   @mode = :empty
@@ -393,6 +416,17 @@ pub fn Looper.clear(edit self) {
 // ahead, so that a note played in time with it lands on the sample that was heard. The output jumps
 // when this changes, but the position stays.
 pub fn Looper.set_round_trip(edit self, round_trip: Size) fails Refusal {
+  claim terminates
+  claim never allocates
+  claim never frees
+  claim never panics
+  claim links_followed() == 0
+  claim fails == ((old self).is_measuring() or round_trip > @settings.max_round_trip)
+  claim if (old self).is_measuring() { fails :measuring }
+  claim if fails { identical(self, old self) } else { @round_trip == round_trip }
+  claim identical(@measurement, old @measurement)
+  claim @differs_only_in_round_trip(old self)
+
   if @is_measuring() { fail :measuring }
   if round_trip > @settings.max_round_trip { fail :round_trip_too_long }
   @round_trip = round_trip
@@ -403,6 +437,17 @@ pub fn Looper.set_round_trip(edit self, round_trip: Size) fails Refusal {
 // moves on unheard. The loudest input from the click on is taken for its echo, and `process`
 // reports the end. None of that input ever gets into a loop.
 pub fn Looper.measure_round_trip(edit self) fails Refusal {
+  claim terminates
+  claim never allocates
+  claim never frees
+  claim never panics
+  claim links_followed() == 0
+  claim succeeds == (not (old self).is_measuring() and old @mode is :empty | :playing)
+  claim if (old self).is_measuring() { fails :measuring }
+  claim if fails { identical(self, old self) } else { @is_measuring() and @measured().size == 0 }
+  claim @round_trip == old @round_trip
+  claim @differs_only_in_round_trip(old self)
+
   if @is_measuring() { fail :measuring }
   if @mode is :recording | :overdubbing | :finishing { fail :still_recording }
   @measurement = Measurement.new(@settings.max_round_trip)

@@ -7,7 +7,8 @@ import ./core/span { wrap }
 import ./looper { Looper, Refusal }
 
 // Undo gives back the loop from before a layer, bit for bit, however late the press was and
-// whatever was played. It can only be refused, if memory was too short to keep the step.
+// whatever was played. It can only be refused, during a measurement or if memory was too short to
+// keep the step.
 pub fn undo_takes_back_a_layer(
   edit looper: Looper,
   late_by: Size,
@@ -58,7 +59,8 @@ pub fn late_press_closes_the_take(edit looper: Looper, edit first: Block, edit s
 
 // A late press gives the loop that a press on time would have, if that wouldn't have snapped.
 pub fn late_press_loses_no_notes(edit looper: Looper, edit early: Block, edit rest: Block) {
-  require looper.mode == :playing, early.input.size <= looper.settings.max_late
+  require looper.mode == :playing, not looper.is_measuring()
+  require early.input.size <= looper.settings.max_late
   require looper.position() == 0 or looper.position() > looper.settings.snap_window
   claim never panics except [counter.overflow]
   claim identical(
@@ -77,7 +79,7 @@ pub fn late_press_loses_no_notes(edit looper: Looper, edit early: Block, edit re
 
 // A press just after the loop's start gives the loop that a press on the start would have.
 pub fn snap_loses_no_notes(edit looper: Looper, edit early: Block, edit rest: Block) {
-  require looper.mode == :playing, looper.position() == 0
+  require looper.mode == :playing, not looper.is_measuring(), looper.position() == 0
   require early.input.size <= looper.settings.snap_window, early.input.size < looper.length()
   claim never panics except [counter.overflow]
   claim identical(

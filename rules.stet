@@ -29,6 +29,25 @@ internal spec fn Looper.mode_at_foot(self, late_by: Int) -> Mode {
   if @was_cut_short() and late_by >= @unrecorded() { :recording } else { @mode }
 }
 
+// All that has come in during the measurement that's running.
+internal spec fn Looper.measured(self) -> [F32] {
+  if @measurement is some(running) { running.input } else { [] }
+}
+
+// The round trip is as it was, and so is any measurement.
+spec fn Looper.keeps_round_trip(self, before: Looper) -> Bool {
+  @round_trip == before.round_trip and identical(@measurement, before.measurement)
+}
+
+// Nothing has changed but the round trip or its measurement.
+spec fn Looper.differs_only_in_round_trip(self, before: Looper) -> Bool {
+  @settings == before.settings
+    and @mode == before.mode
+    and identical(@tape, before.tape)
+    and identical(@recent, before.recent)
+    and @was_cut_short() == before.was_cut_short()
+}
+
 // The memory, in samples of whole chunks.
 spec fn Looper.max_length(self) -> Int {
   @settings.memory.ceil_div(@settings.chunk_size) * @settings.chunk_size
@@ -43,6 +62,12 @@ spec fn Looper.is_valid(self) -> Bool {
     @settings.max_undo_steps,
   )
     and @recent_input().size >= @settings.max_late + @settings.snap_window
+    and @round_trip <= @settings.max_round_trip
+    and (if @measurement is some(running) {
+      @mode is :empty | :playing
+        and running.longest == @settings.max_round_trip
+        and running.input.size <= 2 * running.longest
+    })
     and match @mode {
       :empty => @tape.is_taking() and @sound().size == 0
       :recording => @tape.is_taking()
@@ -61,7 +86,79 @@ spec fn is_silence(samples: [F32]) -> Bool {
   every sample in samples { sample == 0.0 }
 }
 
-// The first take gains the input, for as long as there's memory. Then it plays from its start.
+// What a block does outside a measurement.
+spec fn Looper.has_run(
+  self,
+  before: Looper,
+  input: [F32],
+  output: [F32],
+  outcome: Outcome,
+) -> Bool {
+  is_cut_now = before.mode == :recording and @mode != :recording
+  identical(@recent_input(), newest(before.recent_input() + input, @recent_input().size))
+    and (if before.mode == :empty { @mode == :empty and is_silence(output) })
+    and (if before.mode == :recording { @has_recorded(before, input, output) })
+    and (if before.has_loop() { @has_played(before, input, output) })
+    and outcome == (if is_cut_now { :take_cut_short } else { :ok })
+    and @was_cut_short() == (before.was_cut_short() or is_cut_now)
+    and @keeps_round_trip(before)
+}
+
+// A measurement takes 2M + 1 samples, where M is the longest round trip. They're silent but for the
+// click in the middle, and a later press finds silence in place of their input. The loop is left
+// alone and keeps its time, and is heard again from the next sample.
+spec fn Looper.has_measured(
+  self,
+  before: Looper,
+  input: [F32],
+  output: [F32],
+  outcome: Outcome,
+) -> Bool {
+  longest = @settings.max_round_trip
+  earlier = before.measured().size
+  size = min(input.size, 2 * longest + 1 - earlier)
+  if size < 0 or output.size != input.size { return false }
+  usable = silence(size) + input[size..]
+
+  (every i in 0..size {
+    output[i] == if earlier + i == longest { 0.5 } else { 0.0 }
+  })
+    and identical(@recent_input(), newest(before.recent_input() + usable, @recent_input().size))
+    and @has_listened(before, before.measured() + input[..size], outcome)
+    and @mode == before.mode
+    and @was_cut_short() == before.was_cut_short()
+    and identical(@sound(), before.sound())
+    and identical(@steps(), before.steps())
+    and @has_copied_no_chunk(before)
+    and if @mode == :empty {
+      is_silence(output[size..])
+    } else {
+      @plays(output[size..], before.at() + size + @round_trip)
+        and @at() == wrap(before.at() + input.size, @sound().size)
+        and @unrecorded() == before.unrecorded() + input.size
+    }
+}
+
+// The round trip stays until the measurement has all of its input. Then it's the distance from the
+// click to the loudest sample since, if that's loud enough.
+spec fn Looper.has_listened(self, before: Looper, measured: [F32], outcome: Outcome) -> Bool {
+  click = @settings.max_round_trip
+  if measured.size < 2 * click + 1 {
+    outcome == :ok
+      and @is_measuring()
+      and identical(@measured(), measured)
+      and @round_trip == before.round_trip
+  } else if has_no_echo(measured, click) {
+    outcome == :no_echo and not @is_measuring() and @round_trip == before.round_trip
+  } else {
+    outcome == :echo_found
+      and not @is_measuring()
+      and is_loudest(measured, click, click + @round_trip)
+  }
+}
+
+// The first take gains the input, for as long as there's memory. Then it plays, from a round
+// trip past its start.
 spec fn Looper.has_recorded(self, before: Looper, input: [F32], output: [F32]) -> Bool {
   room = @max_length() - before.sound().size
   kept = min(input.size, room)
@@ -86,8 +183,8 @@ spec fn Looper.plays(self, output: [F32], start: Int) -> Bool {
   }
 }
 
-// The loop plays on without a gap. It gains all of the input that falls in a layer, and loses
-// nothing, whichever undo steps have to go.
+// The loop plays on without a gap, a round trip ahead. It gains all of the input that falls in a
+// layer, and loses nothing, whichever undo steps have to go.
 spec fn Looper.has_played(self, before: Looper, input: [F32], output: [F32]) -> Bool {
   start = before.at()
   until_start = max(before.sound().size - start, 0)

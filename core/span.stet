@@ -54,6 +54,14 @@ pub proof fn wraps_on(start: Int, done: Int, more: Int, size: Int) {
   }
 }
 
+pub proof fn wraps_ahead(count: Int, lead: Int, more: Int, size: Int) {
+  claim every i in 0..more {
+    wrap(wrap(count, size) + lead + i, size) == wrap(count + lead + i, size)
+  } by {
+    wraps_in_stages(count, lead + i, size)
+  }
+}
+
 pub proof fn wraps_by_laps(lap: Int, in_lap: Int, lap_size: Int, laps: Int) {
   require lap >= 0, 0 <= in_lap < lap_size, laps >= 1
   claim wrap(lap * lap_size + in_lap, lap_size * laps) == lap % laps * lap_size + in_lap
