@@ -453,7 +453,12 @@ pub fn Looper.measure_round_trip(edit self) fails Refusal {
   @measurement = Measurement.new(@settings.max_round_trip)
 }
 
-pub fn Looper.is_measuring(self) -> Bool { @measurement is not none }
+// Says whether a measurement of the round trip is running.
+pub fn Looper.is_measuring(self) -> Bool {
+  claim never panics
+
+  @measurement is not none
+}
 
 // The loop's length, or during the first take, how much has been recorded.
 pub fn Looper.length(self) -> Size {

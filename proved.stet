@@ -2,8 +2,9 @@
 // any state that a looper can be in, and their claims don't use the rules in rules.stet.
 
 import ./core/counter
-import ./core/mix { layered }
+import ./core/mix { layered, mixed }
 import ./core/span { wrap }
+import ./core/tape { newest }
 import ./looper { Looper, Refusal }
 
 // Undo gives back the loop from before a layer, bit for bit, however late the press was and
@@ -128,6 +129,101 @@ proof fn every_change_was_played(sound: [F32], start: Int, input: [F32]) {
         or any i, sample in input { sample != 0.0 and wrap(start + i, sound.size) == place }
     }
   }
+}
+
+// The player listens to one block and answers in the next, each note a round trip after the sample
+// that it goes with. The loop then has each note added to the very sample that was heard.
+pub fn notes_land_on_what_was_heard(
+  edit looper: Looper,
+  edit listening: Block,
+  edit answer: Block,
+) {
+  require looper.mode == :overdubbing, listening.input.all(sample => sample == 0.0)
+  require answer.input.size <= looper.round_trip <= listening.input.size
+  require answer.input.size <= looper.length()
+  spec first_answered = (old listening).input.size - (old looper).round_trip
+  spec landing = (old looper).at() + (old listening).input.size
+  claim every i in 0..answer.input.size {
+    identical(
+      looper.sound()[wrap(landing + i, looper.sound().size)],
+      mixed(listening.output[first_answered + i], answer.input[i]),
+    )
+  }
+
+  spec sound = looper.sound()
+  spec start = looper.at()
+  _ = looper.process(listening.input, edit listening.output)
+  proof mix.silence_adds_nothing(sound, start, listening.input)
+  prove every i in 0..answer.input.size {
+    identical(listening.output[first_answered + i], sound[wrap(landing + i, sound.size)])
+  } by {
+    mix.silence_adds_nothing(sound, start, listening.input[..first_answered + i])
+  }
+
+  _ = looper.process(answer.input, edit answer.output)
+  prove every i in 0..answer.input.size {
+    place = wrap(landing + i, sound.size)
+    identical(looper.sound()[place], mixed(sound[place], answer.input[i]))
+  } by {
+    span.wraps_in_stages(landing, i, sound.size)
+    mix.layer_adds_once(sound, wrap(landing, sound.size), answer.input, i)
+  }
+}
+
+// Setting the round trip and measuring it leave the loop and its undo steps as they were, whatever
+// comes in meanwhile.
+pub fn measuring_changes_no_loop(edit looper: Looper, round_trip: Size, edit blocks: [Block])
+    fails Refusal {
+  claim identical(looper.sound(), (old looper).sound())
+  claim identical(looper.steps(), (old looper).steps())
+
+  looper.set_round_trip(round_trip)
+  looper.measure_round_trip()
+  for edit block in blocks {
+    invariant looper.mode is :empty | :playing
+    invariant identical(looper.sound(), (old looper).sound())
+    invariant identical(looper.steps(), (old looper).steps())
+
+    _ = looper.process(block.input, edit block.output)
+  }
+}
+
+// A layer that reaches back into a measurement, by lateness or a snap, gains nothing from it.
+pub fn no_measured_input_is_layered(edit looper: Looper, edit noise: Block, late_by: Size)
+    fails Refusal {
+  require looper.mode == :playing, noise.input.size == 2 * looper.settings.max_round_trip + 1
+  require late_by + looper.settings.snap_window <= noise.input.size
+  claim identical(looper.sound(), (old looper).sound())
+
+  looper.measure_round_trip()
+  _ = looper.process(noise.input, edit noise.output)
+  spec measured = looper
+  looper.press(late_by)
+  prove every ago in 0..=late_by + looper.settings.snap_window {
+    start = wrap(measured.at() - ago, measured.sound().size)
+    identical(
+      layered(measured.sound(), start, newest(measured.recent_input(), ago)),
+      measured.sound(),
+    )
+  } by {
+    mix.silence_adds_nothing(
+      measured.sound(),
+      wrap(measured.at() - ago, measured.sound().size),
+      newest(measured.recent_input(), ago),
+    )
+  }
+}
+
+// Nor does a take that reaches back into one.
+pub fn no_measured_input_is_taken(edit looper: Looper, edit noise: Block, late_by: Size)
+    fails Refusal {
+  require looper.mode == :empty, noise.input.size == 2 * looper.settings.max_round_trip + 1
+  require late_by <= noise.input.size
+  claim every sample in looper.sound() { sample == 0.0 }
+
+  looper.measure_round_trip()
+  _ = looper.process(noise.input, edit noise.output)
+  looper.press(late_by)
 }
 
 // The calls for a display can be made at any time.

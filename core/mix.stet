@@ -112,6 +112,21 @@ pub proof fn layer_stops_short(sound: [F32], start: Int, input: [F32], distance:
   }
 }
 
+// Input that's no longer than the loop adds just one of its samples to each place.
+pub proof fn layer_adds_once(sound: [F32], start: Int, input: [F32], at: Int) {
+  require 0 <= start < sound.size, 0 <= at < input.size <= sound.size
+
+  spec place = wrap(start + at, sound.size)
+  claim identical(layered(sound, start, input)[place], mixed(sound[place], input[at]))
+
+  rest = input[..input.size - 1]
+  if at < rest.size {
+    layer_adds_once(sound, start, rest, at)
+  } else {
+    layer_stops_short(sound, start, rest, at)
+  }
+}
+
 // Output that runs ahead has none of the input until it comes round to where that began. From then
 // on, it has what the input left there.
 pub proof fn heard_ahead(sound: [F32], start: Int, input: [F32], at: Int, lead: Int) {
