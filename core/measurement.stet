@@ -66,9 +66,6 @@ pub fn Measurement.process(edit self, input: [F32], edit output: [F32]) {
   for i, sample in input {
     invariant identical(@input, old @input + input[..i]) and @time == old @time + i
     invariant has_peak(@input, @longest, @peak, @peak_time)
-    invariant every j in 0..i {
-      output[j] == if old @time + j == 0 { click } else { 0.0 }
-    }
 
     output[i] = if @time == 0 { click } else { 0.0 }
 

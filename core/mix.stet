@@ -151,19 +151,12 @@ pub proof fn heard_ahead(sound: [F32], start: Int, input: [F32], at: Int, lead: 
     since = input[earlier + 1..at]
     next = wrap(start + passed.size, sound.size)
     place = wrap(start + earlier, sound.size)
-    span.wraps_past_whole_turns(start + earlier, sound.size, sound.size)
     span.wraps_in_stages(start + passed.size, sound.size - 1, sound.size)
+
+    // The output has come round to where `earlier` landed, and no input since has reached it again.
     prove wrap(start + at + lead, sound.size) == place
-    prove wrap(next + sound.size - 1, sound.size) == place
-    prove identical(passed + since, input[..at])
     layer_in_parts(sound, start, passed, since)
     layer_stops_short(layered(sound, start, passed), next, since, sound.size - 1)
-    prove identical(layered(sound, start, input[..at])[place], layered(sound, start, passed)[place])
-    prove identical(passed[..earlier], input[..earlier])
-    prove identical(
-      layered(sound, start, passed)[place],
-      mixed(layered(sound, start, input[..earlier])[place], input[earlier]),
-    )
   }
 }
 

@@ -41,8 +41,6 @@ pub proof fn wraps_past_whole_turns(count: Int, more: Int, size: Int) {
   require more >= 0, size > 0
   claim wrap(count + more % size, size) == wrap(count + more, size)
 
-  prove wrap(more, size) == more % size
-
   wraps_in_stages(more, count, size)
 }
 
