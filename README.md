@@ -35,15 +35,18 @@ so pass pedal events to your audio callback and make them there, between blocks.
 
 | Call | What it does |
 |-|-|
-| `process(input, edit output)` | Takes a block of any size, and gives the loop's sound, without the input. It returns `:take_cut_short` if the first take filled the memory and became the loop. Show the player that, as their next press will begin a layer. |
-| `press(late_by = 0)` | The pedal. It begins the first take, then closes it, and then begins and ends layers in turn. `late_by` is how long ago the foot came down. A layer that's ended late keeps what was played in that time. |
+| `process(input, edit output)` | Takes a block of any size, and gives the loop's sound from a round trip ahead, without the input. It returns `:take_cut_short` if the first take filled the memory and became the loop. Show the player that, as their next press will begin a layer. It returns `:echo_found` or `:no_echo` if a measurement ended. |
+| `press(late_by = 0)` | The pedal. It begins the first take, then closes it, and then begins and ends layers in turn. `late_by` is how long ago the foot came down, counted back along the input. A layer that's ended late keeps what was played in that time. |
 | `double()` | Repeats the loop to twice its length, so that later layers can differ between the halves. |
 | `undo()` | Takes back the newest layer or doubling, and plays on from the same place. |
 | `clear()` | Erases the loop and its undo steps. |
+| `set_round_trip(samples)` | Says how long sound takes to leave the sound card and come back. |
+| `measure_round_trip()` | Begins to find that out, with a click. |
 | `copy_to(edit output)` | Copies out the whole loop, once the first take is closed. Its work does grow with the loop (about 1 ms for a minute at 48 kHz), so it can hold up the audio. |
-| `mode`, `length()`, `position()`, `undo_steps()`, `used_chunks()` | For a display. |
+| `mode`, `length()`, `position()`, `undo_steps()`, `used_chunks()`, `round_trip`, `is_measuring()` | For a display. |
 
-`press`, `double` and `undo` fail with a `Refusal` when they can't be done, and then change nothing.
+`press`, `double`, `undo`, `set_round_trip` and `measure_round_trip` fail with a `Refusal` when they can't
+be done, and then change nothing.
 
 | Setting | From `for_rate` | What it is |
 |-|-|-|
@@ -53,14 +56,57 @@ so pass pedal events to your audio callback and make them there, between blocks.
 | `chunk_size` | 1,024 | How many samples are copied at a time. |
 | `max_undo_steps` | 64 | One more pushes out the oldest. |
 | `max_doublings` | 4 | How often a loop can be doubled. |
+| `max_round_trip` | 500 ms | The longest round trip that can be set or measured. It's 0 if left out. |
 
 With those settings, a minute of memory at 48 kHz takes about 13 MB. Of that, the links take 16 bytes
 for each chunk and each lap that `max_doublings` allows, up to a lap for each chunk. So raising it is
 costly: that minute takes 22 MB with 8 doublings, and 132 MB with 12 or more.
 
+## The round trip
+
+Sound takes time to leave the sound card and come back, which would make each layer late against the one
+before. So the looper runs its output ahead by that round trip, and a note that's played in time with it
+lands on the sample that was heard. The round trip starts at 0. If you know it, set it between blocks, in
+any mode:
+
+```stet
+looper.set_round_trip(576)  // 12 ms at 48 kHz
+```
+
+The output jumps when the round trip changes, and a take's first repeat skips that much of its opening.
+`position()` is still where the next input lands.
+
+If you don't know it, have the student hold the microphone to the speaker, or connect a cable, and measure
+it while nothing is being recorded:
+
+```stet
+looper.measure_round_trip()
+
+// Then, in the audio callback:
+match looper.process(input, edit output) {
+  :echo_found => {}  // looper.round_trip has been set.
+  :no_echo => {}     // Nothing was as loud as 1/128, so the round trip is as it was.
+  :ok | :take_cut_short => {}
+}
+```
+
+The output is `max_round_trip` of silence, one click of 0.5, and as much silence again, which is a second
+with `for_rate`. Any loop moves on unheard. Until the end, every call that can fail is refused with
+`:measuring`, and nothing that comes in ever gets into a loop. Don't add the input to the output meanwhile,
+or it will feed back.
+
+**Any louder noise is taken for the echo.** The looper only picks the loudest input from the click on, so a
+cough or a ringing string gives a wrong round trip. Ask for quiet, and show the student the result.
+
+**A press's lateness is counted back along the input,** from the last sample given to `process`, and the
+looper doesn't adjust it for the round trip. If the pedal's message takes 40 ms to arrive, and a note that's
+played with the foot takes 12 ms, then `late_by` is 28 ms. If the message arrives first, hold it until that
+input has been processed.
+
 ## The demo
 
-It plays a short session with a synthesized guitar, draws the loop after each step, and saves the sound.
+It measures the round trip of a simulated sound card, and plays a short session through that card with a
+synthesized guitar. It draws the loop after each step, and saves the sound.
 
     stet build demo/main.stet -o tmp/demo
     tmp/demo tmp/session.wav
@@ -73,12 +119,15 @@ It plays a short session with a synthesized guitar, draws the loop after each st
   (core/tape.stet). The old links stay joined as an arc, so undo splices them back in one go.
 - Chunks and links come from queues (core/pool.stet), and an undo step holds its place in each. So
   undoing or dropping a step frees its memory without visiting any of it.
+- Each block finds its output by walking a round trip along the chain, so the round trip takes no memory.
+  Nor does a measurement (core/measurement.stet), which keeps just the loudest sample so far.
 - For the proofs, the tape also keeps the loop as a plain list, and a copy of its memory for each undo
   step. core/version.stet and the core/*_rules.stet files tie those to the real memory. None of that is
   built into a program.
 
 bench/main.stet times the calls. On one x86-64 machine, with a ten-minute loop, a block of 64 samples
-took 0.05 µs to play and 0.1 µs to overdub, and a press that was 250 ms late took under 3 µs.
+took 0.05 µs to play and 0.1 µs to overdub, and a press that was 250 ms late took under 3 µs. A
+round trip of 500 ms adds about 0.1 µs to a block.
 
 ## What's proved, and what's tested
 
@@ -87,14 +136,22 @@ does, and proved.stet has the promises as short sessions. "The same" means every
 NaNs count as one.
 
 - **What you hear is the loop.** The first take is kept as it was played, from where the foot came down
-  to where it came down again, or until the memory was full if that came first. `process` plays it with
-  no gap, whatever the size of the blocks, and `copy_to` gives the same samples.
+  to where it came down again, or until the memory was full if that came first. Outside a measurement,
+  `process` plays it a round trip ahead with no gap, whatever the size of the blocks, and `copy_to` gives
+  the same samples.
 - **Undo is exact.** It brings back the same loop as before the newest layer or doubling, and plays on
-  from the same place. It's refused only when no step is left.
+  from the same place. It's refused only when no step is left, or during a measurement.
 - **Each note of a layer is in the loop once, in its place,** however quiet it is. A late press adds the
   input since the foot came down, or since the loop's start if it snaps, but never reaches back past
   input that's already in the loop. A layer that's ended just before the start runs on to it, and no
   further, unless the press arrives after the start. Then it stops when the press arrives.
+- **A note that's played in time lands on the sample that was heard,** if the round trip is right. Each
+  output sample is the one that the input will land on a round trip later, with all that has been added to
+  it so far.
+- **A measurement** plays the silence and the click above, and takes the earliest of the loudest samples
+  from the click on for the echo, unless it's under 1/128. Only that and `set_round_trip` change the round
+  trip. Neither changes the loop or its undo steps, and a press that reaches back into a measurement finds
+  silence there.
 - **A shortage of memory never costs sound.** A layer always finds room, and changes no sample but those
   that it plays a sound over. Undo steps go oldest first, and only past `max_undo_steps` or when the
   chunks or links that have been acquired leave no room for them. That can include the step of the layer
@@ -104,25 +161,29 @@ NaNs count as one.
 - **A good call can't panic.** That covers every call on a looper once it's made. The one exception is a
   count of samples, chunks or links that passes 2^62 with no `clear`, which is three million years of
   samples at 48 kHz.
-- **`process`, `press`, `double`, `undo` and `clear`** never allocate or free memory, and never hang. None
-  goes from link to link more often because the loop is longer: a block makes at most three such moves
-  for each sample and one more, and a press four for each sample of `late_by` and `snap_window` and one more.
-- **`for_rate`** gives the 250 ms and 100 ms above, rounded down to whole samples.
+- **`process`, `press`, `double`, `undo`, `clear`, `set_round_trip` and `measure_round_trip`** never
+  allocate or free memory, and never hang. Their moves from link to link have a bound that doesn't depend
+  on the loop. A block makes at most three for each sample and one more, and with a round trip, another two
+  for each sample of the block and of the round trip. A press makes at most four for each sample of
+  `late_by` and `snap_window` and one more.
+- **`for_rate`** gives the 250 ms, 100 ms and 500 ms above, rounded down to whole samples.
 
 Only tested, by examples and by comparing random sessions with a slow model, bit for bit, on samples
 from past full scale down to the faintest:
 - A layer with sound in it copies only the chunks that it adds sound to, and each just once. So it's
   only tested that undo steps last as long as they could, and that `used_chunks` is right.
-- Which doublings are refused for `max_doublings` or for memory, and which `Refusal` a call gives.
-- From any state but the end of a layer, a late press gives the loop that a press on time would have.
-  proved.stet has that only for closing the take, and for a layer that doesn't snap.
+- Which doublings are refused for `max_doublings` or for memory, and which `Refusal` a call gives outside
+  a measurement.
+- From any state but a measurement or the end of a layer, a late press gives the loop that a press on time
+  would have. proved.stet has that only for closing the take, and for a layer that doesn't snap.
 
 Bounded work is proved only for moves along the chain, which are counted as calls of `Chain.next` and
 `Chain.previous`. Copying a link also takes a step for each lap, so that grows as the loop is doubled, up
 to the limit that `max_doublings` sets. Other work is timed by scripts, on loops that are doubled at most
-once. One makes every kind of call in every mode, near the start and away from it, with memory to spare
-and without, on a loop of 100,000 chunks. Another times the main calls on a million. A third checks every
-sample of a session with twenty minutes of memory, and that it causes next to no page faults.
+once. One makes every kind of call in every mode, near the start and away from it, with and without a
+round trip or memory to spare, on a loop of 100,000 chunks. Another times the main calls on a million. A
+third measures the longest round trip in a session with twenty minutes of memory. It checks the samples
+that are played before and after, and that the session causes next to no page faults.
 
 Checked at run time, with a panic: settings that are out of range or too large to allocate, a buffer of
 the wrong size, and `copy_to` during the first take.
