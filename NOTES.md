@@ -1,7 +1,15 @@
 # Notes
 
 ## Open questions
-None.
+1. **Where should a note go that's still on its way when the loop is started again?** For one round trip
+   afterwards, the input still answers what was heard before. If a layer is begun that soon, rule 6 would
+   put those notes at the old place, but the ticket puts the position a round trip before the start, and
+   leaving them out would break rule 2. For now they land at the position, as a pickup to the top. So rule
+   6 doesn't hold for that one round trip, as after a change of the round trip.
+2. **Should a late press recover notes from before the loop was started again?** For now it doesn't.
+   Counted back from the new position, they'd land where they weren't played, against rules 2 and 6, and
+   starting again ends a layer anyway. They could go at the old place as a layer of their own, but one
+   press would then make two undo steps.
 
 ## What must always hold
 1. Undo gives me back the loop that I had before, sample for sample.
@@ -16,6 +24,9 @@ None.
    whatever the size of the blocks.
 7. Setting or measuring the round trip never changes the loop or its undo steps, and nothing that came in
    while measuring ever gets into a loop.
+8. When I start again, the next thing that I hear is the loop from its very first sample, whatever the
+   round trip and the size of the blocks.
+9. Starting again never changes a sample of the loop, or costs me an undo step.
 
 ## Other rules
 - The first take isn't an undo step. `clear` removes it, and can't be undone. There's no redo.
@@ -36,9 +47,10 @@ None.
 - A late press that ends a layer removes nothing, so up to `max_late` of whatever follows the foot stays in
   the layer, even past the loop's start.
 - The first press after a take is cut short still closes the take, if the foot came down by the time that
-  the memory was full. Otherwise it begins a layer, which soon can't be undone, as there's no room.
+  the memory was full. Otherwise it begins a layer, which soon can't be undone, as there's no room. If the
+  loop has been started again meanwhile, the shorter loop keeps its time from then.
 - A late or snapped press doesn't reach back into input that's already in the loop, but it can reach
-  input whose layer was undone.
+  input whose layer was undone. A layer never reaches back past starting again, even after an undo.
 - If dropping every older step isn't enough, the layer that's being recorded loses its own undo step, and
   goes on recording.
 - Silence is a sample of exactly 0, so a host has to gate a noisy input if quiet stretches are to stay
@@ -63,7 +75,12 @@ None.
   earliest wins a tie, and NaN counts as silence. Its distance from the click is the round trip from the
   moment the measurement ends. If it's quieter than 1/128, there's no echo, and the round trip stays. The
   block in which the measurement ends reports which it was.
-- During a measurement, a press, doubling, undo, setting the round trip or another measurement is refused,
-  with that as the reason before any other. Clearing works, and the measurement goes on.
+- During a measurement, a press, doubling, undo, starting again, setting the round trip or another
+  measurement is refused, with that as the reason before any other. Clearing works, and the measurement
+  goes on.
 - All input during a measurement counts as silence for a later press that reaches back to it, by lateness
   or by a snap. Such a press can still reach the input from before the measurement.
+- Starting again puts the position a round trip before the start of the whole loop, even a doubled one,
+  going round as often as needed. A layer that's being recorded or running on ends there, and keeps what it
+  has. It isn't an undo step, and an undo after it plays on from the new place.
+- With no loop, or during the first take, starting again is refused for the same reason as a doubling.
