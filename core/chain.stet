@@ -25,12 +25,15 @@ pub type Chain {
   links: List<Link>,
   chunks: List<Id>,
   pub readonly max_laps: Size,
+  // The link at the start of the phrase, if there's a circle.
+  pub readonly start: Id = 0,
   // The links of the circle, from the start of the phrase.
   pub readonly order: ProofOnly<List<Id>> = proof_only([]),
 }
   claim 1 <= @max_laps < 1 << 32 and @chunks.size == @links.size * @max_laps
   claim every link in @links { 1 <= link.laps <= @max_laps }
   claim has_no_repeats(@order)
+  claim @order.size == 0 or @order[0] == @start
   claim every index in 0..@order.size { is_joined(@links, @order, index) }
 
 pub spec fn has_no_repeats(order: [Id]) -> Bool {
@@ -146,6 +149,8 @@ pub fn Chain.append(edit self, link: Id, last: Id?, chunk: Id) {
   if last is some(previous) {
     join(edit @links, link, @next(previous))
     join(edit @links, previous, link)
+  } else {
+    @start = link
   }
 
   @order = proof_only(@order + [link])
@@ -212,6 +217,7 @@ pub fn Chain.replace(
     if is_copy(next) { @links[original].next = @links[next].original }
   }
 
+  if original == @start { @start = link }
   @order = proof_only(@order.with_item_at(index, link))
 }
 
@@ -222,9 +228,17 @@ pub spec fn arc_of(order: [Id], span: Span) -> Arc? {
 }
 
 // Puts an arc of originals back in the place of their copies. `earlier` is the circle that they
-// were in, and `span` is their part of it.
-pub fn Chain.restore(edit self, arc: Arc?, earlier: ProofOnly<List<Id>>, span: ProofOnly<Span>) {
-  proved require earlier.size == @order.size and has_no_repeats(earlier)
+// were in, which began at `start`, and `span` is their part of it.
+pub fn Chain.restore(
+  edit self,
+  arc: Arc?,
+  start: Id,
+  earlier: ProofOnly<List<Id>>,
+  span: ProofOnly<Span>,
+) {
+  proved require earlier.size == @order.size
+    and has_no_repeats(earlier)
+    and earlier.first() == start
   proved require span.fits(earlier.size) and arc == arc_of(earlier, span)
   proved require every index in 0..earlier.size {
     if span.has(index, earlier.size) {
@@ -244,6 +258,7 @@ pub fn Chain.restore(edit self, arc: Arc?, earlier: ProofOnly<List<Id>>, span: P
     join(edit @links, last, next)
   }
 
+  @start = start
   @order = earlier
 }
 

@@ -216,14 +216,13 @@ pub fn Tape.skip(edit self, distance: Size) {
 
 // Makes a loop that has only been played into an open take again, so that it can be closed sooner.
 pub fn Tape.reopen(edit self) {
-  proved require @is_as_closed() and @unrecorded() <= @max_length()
+  proved require @is_as_closed()
   claim never panics
-  claim links_followed() <= old @time + 1
+  claim links_followed() <= 1
   claim @is_taking() and @has_same_memory(old self) and identical(@sound, old @sound)
 
-  proof span.wraps_in_stages(@time, -@time, @sound.size)
-  @move_back(@time)
-  @head = Head { link: @chain.previous(@head.link) }
+  @head = Head { link: @chain.previous(@chain.start) }
+  @time = 0
 }
 
 // Takes samples off the end of the first take.
@@ -638,9 +637,10 @@ pub fn Tape.undo(edit self) {
   spec then = newest.version
   prove then.is_valid() and undo_rules.keeps(before, newest) and undo_rules.follows(before, newest)
   step = @history.pop()
-  if @link_pool.is_newer(@head.link, step.before.links) { @head.link = @chain.original(@head.link) }
+  @head.link = @link_before(step, @head.link)
   prove then.chain.order.get(@index_of(@head)) == @head.link
-  @chain.restore(step.replaced, proof_only(then.chain.order), proof_only(newest.replaced))
+  start = @link_before(step, @chain.start)
+  @chain.restore(step.replaced, start, proof_only(then.chain.order), proof_only(newest.replaced))
   @link_pool.rewind(step.before.links, proof_only(then.link_pool))
   @chunk_pool.rewind(step.before.chunks, proof_only(then.chunk_pool))
   @laps = step.laps_before
@@ -655,6 +655,11 @@ pub fn Tape.undo(edit self) {
     undo_rules.can_undo_further(@version(), before, steps)
     span.wraps_by_laps(old @head.lap, @head.in_phrase, @phrase, @laps)
   }
+}
+
+// The link that was in this one's place before the newest step.
+fn Tape.link_before(self, step: Step, link: Id) -> Id {
+  if @link_pool.is_newer(link, step.before.links) { @chain.original(link) } else { link }
 }
 
 fn Tape.drop_oldest_step(edit self) {
