@@ -396,6 +396,15 @@ pub fn Looper.undo(edit self) fails Refusal {
   @mode = :playing
 }
 
+// Starts the loop again from the top. The next output is the whole loop's first sample, so the
+// position is a round trip before that. A layer that's being recorded ends, and keeps what it has.
+pub fn Looper.restart(edit self) fails Refusal {
+  if @is_measuring() { fail :measuring }
+  if @mode is :empty | :recording { fail :no_loop }
+  @tape.restart(@round_trip)
+  @mode = :playing
+}
+
 // Erases the loop and its undo steps. The round trip stays, and any measurement goes on.
 pub fn Looper.clear(edit self) {
   claim terminates

@@ -214,6 +214,15 @@ pub fn Tape.skip(edit self, distance: Size) {
   @time = counter.add(@time, distance)
 }
 
+// Puts the head `lead` samples before the start of the first lap. No time passes, and any layer
+// ends.
+pub fn Tape.restart(edit self, lead: Size) {
+  proved require @is_looping()
+
+  @head = Head { link: @chain.start }
+  @move_back(lead % @length())
+}
+
 // Makes a loop that has only been played into an open take again, so that it can be closed sooner.
 pub fn Tape.reopen(edit self) {
   proved require @is_as_closed()
@@ -362,6 +371,7 @@ pub fn Tape.begin_layer(edit self, samples_ago: Size = 0) {
 
   @push_step()
   @move_back(samples_ago)
+  @time -= samples_ago
   @layer = @marks()
   proof layer_rules.begins_with_nothing(@version(), @saved)
 }
@@ -791,10 +801,11 @@ fn Tape.advance(edit self, size: Size) {
 }
 
 fn Tape.move_back(edit self, size: Size) {
-  proved require @is_looping() and size <= @time
+  proved require @is_looping()
   claim never panics
   claim links_followed() <= size
-  claim @is_head(@head) and @has_moved(old self, -size)
+  claim @is_head(@head) and identical(self, Tape { ..old self, head: @head })
+  claim @at() == wrap(old @at() - size, @sound.size)
 
   var left = size
   while left > @head.in_chunk {
@@ -810,7 +821,6 @@ fn Tape.move_back(edit self, size: Size) {
   proof span.wraps_in_stages(old @at() - (size - left), -left, @sound.size)
   @head.in_chunk -= left
   @head.in_phrase -= left
-  @time -= size
 }
 
 fn Tape.end_of_previous_chunk(self, head: Head) -> Head {

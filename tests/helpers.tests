@@ -37,6 +37,13 @@ pub fn play_in_blocks(edit looper: Looper, input: [F32], size: Size) -> (List<F3
   (output, reports)
 }
 
+// Returns what the player hears, from blocks that have nothing to report.
+pub fn hear(edit looper: Looper, input: [Int], block: Size) -> List<Int> {
+  (output, reports) = play_in_blocks(edit looper, floats(input), block)
+  expect reports == []
+  whole_numbers(output)
+}
+
 // Processes one block of silence.
 pub fn listen(edit looper: Looper, size: Size) -> List<Int> {
   play(edit looper, List.filled(size, 0))
@@ -47,6 +54,16 @@ pub fn looping(phrase: [Int], settings: Settings = small) -> Looper {
   var looper = Looper(settings)
   looper.press()
   _ = play(edit looper, phrase)
+  looper.press()
+  looper
+}
+
+// Sets the round trip, and then records the take.
+pub fn ahead_by(round_trip: Size, notes: [Int], block: Size, settings: Settings) -> Looper {
+  var looper = Looper(settings)
+  looper.set_round_trip(round_trip)
+  looper.press()
+  expect hear(edit looper, notes, block) == List.filled(notes.size, 0)
   looper.press()
   looper
 }

@@ -1,26 +1,10 @@
 // The output runs ahead by the round trip. Each example is tried with blocks of every size.
 
 import looper { Looper, Settings }
-import ./helpers { contents, count_to, floats, looping, play_in_blocks, whole_numbers }
-import ./helpers { with_round_trip }
+import ./helpers { ahead_by, contents, count_to, floats, hear, looping, play_in_blocks }
+import ./helpers { whole_numbers, with_round_trip }
 
 const phrase: List<Int> = [1, 2, 3, 4, 5, 6]
-
-fn hear(edit looper: Looper, input: [Int], block: Size) -> List<Int> {
-  (output, reports) = play_in_blocks(edit looper, floats(input), block)
-  expect reports == []
-  whole_numbers(output)
-}
-
-// Sets the round trip, and then records the take.
-fn ahead_by(round_trip: Size, notes: [Int], block: Size, settings: Settings) -> Looper {
-  var looper = Looper(settings)
-  looper.set_round_trip(round_trip)
-  looper.press()
-  expect hear(edit looper, notes, block) == List.filled(notes.size, 0)
-  looper.press()
-  looper
-}
 
 test "a layer that answers what was heard lands on it" {
   block = each(1..=6)

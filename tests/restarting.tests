@@ -1,0 +1,114 @@
+// Starting again from the top. Each example is tried with blocks of every size.
+
+import looper { Looper, Settings }
+import ./helpers { ahead_by, contents, count_to, hear, with_round_trip }
+
+const phrase: List<Int> = [1, 2, 3, 4, 5, 6]
+
+fn hear_silence(edit looper: Looper, size: Size, block: Size) -> List<Int> {
+  hear(edit looper, List.filled(size, 0), block)
+}
+
+test "the loop starts again as often as the student likes, with no undo step" {
+  block = each(1..=8)
+  var looper = ahead_by(0, phrase, block, with_round_trip)
+  expect hear_silence(edit looper, 4, block) == [1, 2, 3, 4]
+  looper.restart()
+  expect looper.position() == 0
+  expect hear_silence(edit looper, 8, block) == [1, 2, 3, 4, 5, 6, 1, 2]
+  looper.restart()
+  looper.restart()
+  expect hear_silence(edit looper, 3, block) == [1, 2, 3] and looper.undo_steps() == 0
+}
+
+test "starting again skips none of the opening, and a layer lands on what was heard" {
+  block = each(1..=6)
+  var looper = ahead_by(2, phrase, block, with_round_trip)
+  expect hear_silence(edit looper, 3, block) == [3, 4, 5]
+  looper.restart()
+  expect looper.position() == 4
+  expect hear_silence(edit looper, 2, block) == [1, 2]
+  looper.press()
+  expect hear(edit looper, [10, 20, 30], block) == [3, 4, 5]
+  expect contents(looper) == [11, 22, 33, 4, 5, 6]
+}
+
+test "starting again goes round a loop that's shorter than the round trip" {
+  block = each(1..=3)
+  var looper = ahead_by(3, [1, 2], block, with_round_trip)
+  looper.restart()
+  expect looper.position() == 1 and hear_silence(edit looper, 3, block) == [1, 2, 1]
+}
+
+test "starting again ends a layer, which can still be undone" {
+  block = each(1..=6)
+  var looper = ahead_by(0, phrase, block, with_round_trip)
+  looper.press()
+  expect hear(edit looper, [10, 10, 10], block) == [1, 2, 3]
+  looper.restart()
+  expect looper.mode == :playing and looper.undo_steps() == 1
+  expect hear(edit looper, [50, 50], block) == [11, 12]
+  expect contents(looper) == [11, 12, 13, 4, 5, 6]
+  looper.undo()
+  expect hear_silence(edit looper, 3, block) == [3, 4, 5]
+}
+
+test "the top of a doubled loop is the start of its first half" {
+  block = each(1..=8)
+  var looper = ahead_by(0, phrase, block, with_round_trip)
+  looper.double()
+  looper.press()
+  expect hear(edit looper, [10], block) == [1]
+  looper.press()
+  expect hear_silence(edit looper, 7, block) == [2, 3, 4, 5, 6, 1, 2]
+  looper.restart()
+  expect hear_silence(edit looper, 8, block) == [11, 2, 3, 4, 5, 6, 1, 2]
+  looper.undo()
+  looper.undo()
+  looper.restart()
+  expect hear_silence(edit looper, 2, block) == [1, 2]
+}
+
+test "starting again ends a layer that's running on, and the next one snaps to the top" {
+  block = each(1..=6)
+  var looper = ahead_by(0, phrase, block, Settings { ..with_round_trip, snap_window: 2 })
+  expect hear_silence(edit looper, 3, block) == [1, 2, 3]
+  looper.press()
+  expect hear(edit looper, [10], block) == [4]
+  looper.press()
+  expect looper.mode == :finishing
+  looper.restart()
+  expect looper.mode == :playing
+  expect hear(edit looper, [20], block) == [1]
+  looper.press()
+  expect contents(looper) == [21, 2, 3, 14, 5, 6] and looper.undo_steps() == 2
+}
+
+test "starting again is refused with no loop, and during a measurement" {
+  block = each(1..=3)
+  var looper = Looper(with_round_trip)
+  expect looper.restart() fails :no_loop
+  looper.press()
+  _ = hear(edit looper, [1, 2, 3], block)
+  expect looper.restart() fails :no_loop
+  _ = hear(edit looper, [4, 5, 6], block)
+  looper.press()
+  expect contents(looper) == phrase
+  looper.measure_round_trip()
+  expect looper.restart() fails :measuring
+  looper.clear()
+  expect looper.restart() fails :measuring
+}
+
+test "the whole loop follows from its first sample, whatever the round trip" {
+  (length, round_trip, block) =
+    (each(1, 2, 5), each(0, 1, 2, 4, 5, 10, 11, 1 << 56), each(1, 3, 10))
+  settings = Settings { ..with_round_trip, max_round_trip: round_trip }
+  var looper = ahead_by(round_trip, count_to(length), block, settings)
+  looper.double()
+  looper.press()
+  _ = hear(edit looper, List.filled(length + 1, 10), block)
+  before = contents(looper)
+  looper.restart()
+  expect hear_silence(edit looper, 2 * length, block) == before and looper.undo_steps() == 2
+}
