@@ -104,6 +104,9 @@ pub type Outcome =
   | echo_found      // A measurement ended in this block, and has set the round trip.
   | no_echo         // A measurement ended in this block, and has left the round trip as it was.
 
+// The tape's time when the loop was started again.
+data Restart { time: Int }
+
 pub unique type Looper {
   pub readonly settings: Settings,
   pub readonly mode: Mode,
@@ -114,6 +117,7 @@ pub unique type Looper {
   // The memory ended the first take, and a late press may yet close it sooner.
   is_cut_short: Bool = false,
   measurement: Measurement? = none,
+  last_restart: Restart? = none,
 }
   claim @is_valid()
 
@@ -248,7 +252,8 @@ fn Looper.finish_layer(edit self, input: [F32], edit output: [F32]) {
 // `late_by` says how long ago the foot came down, counted back along the input, as when the pedal's
 // message was delayed or fell inside the last block. A take or a layer then begins back there, with
 // what's been played since, and the first take ends back there, even if it has been cut short
-// since. A layer that's ended late keeps all that it has recorded.
+// since. A layer that's ended late keeps all that it has recorded, and none begins further back
+// than the last `restart`.
 //
 // A layer that's begun just after the loop's start reaches back to it, and one that's ended just
 // before the start runs on to it. Notes between the press and the start are kept in every case.
@@ -327,8 +332,9 @@ fn Looper.begin_layer(edit self, late_by: Size) {
 
   reach = snap.reach_back(@position(), @length(), late_by, @settings.snap_window)
 
-  // Input that's already in the loop mustn't be added again.
-  samples_ago = min(reach, @tape.unrecorded())
+  // Input that's already in the loop mustn't be added again, and input from before a restart was
+  // played somewhere else in it.
+  samples_ago = min(reach, min(@tape.unrecorded(), @since_restart()))
   (older, newer) = @recent.last(samples_ago)
   @tape.begin_layer(samples_ago)
   spec begun = @tape
@@ -340,6 +346,9 @@ fn Looper.begin_layer(edit self, late_by: Size) {
   @mode = :overdubbing
   @is_cut_short = false
 }
+
+// How many samples have come in since the loop was last started again, or else since the take.
+fn Looper.since_restart(self) -> Int { @tape.time - (@last_restart?.time else 0) }
 
 fn Looper.is_ahead_of_start(self, late_by: Size) -> Bool {
   proved require @has_loop()
@@ -403,6 +412,7 @@ pub fn Looper.restart(edit self) fails Refusal {
   if @mode is :empty | :recording { fail :no_loop }
   @tape.restart(@round_trip)
   @mode = :playing
+  @last_restart = Restart { time: @tape.time }
 }
 
 // Erases the loop and its undo steps. The round trip stays, and any measurement goes on.
@@ -419,6 +429,7 @@ pub fn Looper.clear(edit self) {
   @tape.clear()
   @mode = :empty
   @is_cut_short = false
+  @last_restart = none
 }
 
 // Says how long sound takes to leave the sound card and come back. The output then runs that far

@@ -43,7 +43,7 @@ pub type Tape {
   head: Head = Head {},
   // The head's time, in samples since the first take ended, and the end of the last input that's in
   // the loop.
-  time: Int = 0,
+  pub readonly time: Int = 0,
   recorded_until: Int = 0,
   // The whole loop. The claims on `play` and `copy_to` show that this is what's heard.
   pub readonly sound: ProofOnly<List<F32>> = proof_only([]),

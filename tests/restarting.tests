@@ -112,3 +112,45 @@ test "the whole loop follows from its first sample, whatever the round trip" {
   looper.restart()
   expect hear_silence(edit looper, 2 * length, block) == before and looper.undo_steps() == 2
 }
+
+test "a late press doesn't put notes from before starting again at the new place" {
+  block = each(1..=3)
+  var looper = ahead_by(0, phrase, block, with_round_trip)
+  _ = hear(edit looper, [90, 90, 90], block)
+  looper.restart()
+  _ = hear(edit looper, [10], block)
+  looper.press(late_by: each(1..=4))
+  expect contents(looper) == [11, 2, 3, 4, 5, 6] and looper.position() == 1
+}
+
+test "a press doesn't snap back to a start that was jumped over" {
+  block = each(1..=2)
+  var looper = ahead_by(3, [1, 2, 3, 4], block, Settings { ..with_round_trip, snap_window: 2 })
+  _ = hear(edit looper, [90, 90], block)
+  looper.restart()
+  looper.press()
+  expect contents(looper) == [1, 2, 3, 4] and looper.position() == 1
+}
+
+test "an undo doesn't let a late press reach past starting again" {
+  block = each(1..=3)
+  var looper = ahead_by(0, phrase, block, with_round_trip)
+  looper.press()
+  _ = hear(edit looper, [90, 90, 90], block)
+  looper.restart()
+  _ = hear(edit looper, [10], block)
+  looper.undo()
+  looper.press(late_by: 4)
+  expect contents(looper) == [11, 2, 3, 4, 5, 6]
+}
+
+test "once the loop is cleared, a late take has the input from before starting again" {
+  var looper = ahead_by(0, phrase, 6, with_round_trip)
+  _ = hear(edit looper, [10, 20, 30], 3)
+  looper.restart()
+  looper.clear()
+  looper.press(late_by: 3)
+  looper.press(late_by: 1)
+  looper.press(late_by: 1)
+  expect contents(looper) == [40, 20]
+}
