@@ -104,8 +104,8 @@ pub type Outcome =
   | echo_found      // A measurement ended in this block, and has set the round trip.
   | no_echo         // A measurement ended in this block, and has left the round trip as it was.
 
-// The tape's time when the loop was started again.
-data Restart { time: Int }
+// The tape's time when the loop was started again, and the round trip then.
+data Restart { time: Int, round_trip: Size }
 
 pub unique type Looper {
   pub readonly settings: Settings,
@@ -320,8 +320,15 @@ fn Looper.close_cut_take(edit self, late_by: Size) {
 
   excess = late_by - @tape.unrecorded()
   @tape.reopen()
-  @tape.close(excess, late_by)
   @is_cut_short = false
+  edit restart = @last_restart else return @tape.close(excess, late_by)
+
+  // The restart came after the foot, so it's made again on the shorter loop. The tape's time counts
+  // from the take's end, which is now earlier.
+  restart.time += excess
+  @tape.close(excess, late_by: restart.time)
+  @tape.restart(restart.round_trip)
+  @tape.skip(late_by - restart.time)
 }
 
 fn Looper.begin_layer(edit self, late_by: Size) {
@@ -412,7 +419,7 @@ pub fn Looper.restart(edit self) fails Refusal {
   if @mode is :empty | :recording { fail :no_loop }
   @tape.restart(@round_trip)
   @mode = :playing
-  @last_restart = Restart { time: @tape.time }
+  @last_restart = Restart { time: @tape.time, round_trip: @round_trip }
 }
 
 // Erases the loop and its undo steps. The round trip stays, and any measurement goes on.

@@ -1,7 +1,7 @@
 // Starting again from the top. Each example is tried with blocks of every size.
 
 import looper { Looper, Settings }
-import ./helpers { ahead_by, contents, count_to, hear, with_round_trip }
+import ./helpers { ahead_by, contents, count_to, floats, hear, play_in_blocks, with_round_trip }
 
 const phrase: List<Int> = [1, 2, 3, 4, 5, 6]
 
@@ -153,4 +153,18 @@ test "once the loop is cleared, a late take has the input from before starting a
   looper.press(late_by: 1)
   looper.press(late_by: 1)
   expect contents(looper) == [40, 20]
+}
+
+test "a late press still closes a take that was cut short, and the loop plays on from the top" {
+  (round_trip, heard, block) = (each(0..=3), each(0..=2), each(1..=7))
+  var looper = Looper(Settings { ..with_round_trip, memory: 6 })
+  looper.set_round_trip(round_trip)
+  looper.press()
+  (_, reports) = play_in_blocks(edit looper, floats(count_to(7)), block)
+  expect reports == [:take_cut_short]
+  looper.restart()
+  expect hear_silence(edit looper, heard, block) == count_to(heard)
+  looper.press(late_by: 2 + heard)
+  expect looper.mode == :playing and contents(looper) == count_to(5)
+  expect hear_silence(edit looper, 6 - heard, block) == [1, 2, 3, 4, 5, 1][heard..]
 }
