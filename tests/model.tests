@@ -25,6 +25,10 @@ pub type Model {
   names_used: Int = 0,
   // How much input there had been when the memory ended the take, until the next press.
   cut_at: Int? = none,
+  // How much input there had been when the loop was last started again, and how much there is once
+  // the input comes to the top.
+  restarted_at: Int = 0,
+  top_at: Int? = none,
   // All that has come in during the measurement, if one is running.
   measured: List<F32>? = none,
   // What the layer that's being recorded has passed and changed, by place in the phrase and the
@@ -108,7 +112,7 @@ pub fn Model.press(edit self, late_by: Int) -> Refusal? {
       @begin_layer()
       @mode = :overdubbing
       var ago = 0
-      while ago < (start else late_by) and not @has(@input.size - ago - 1) { ago += 1 }
+      while ago < (start else late_by) and @can_add(@input.size - ago - 1) { ago += 1 }
       for back in reverse 1..=ago { @add(@input.size - back, @place(-back)) }
     }
     :overdubbing => @mode = if @starts_within(@settings.snap_window - late_by) {
@@ -141,6 +145,16 @@ pub fn Model.undo(edit self) -> Refusal? {
   @now = step.before
   @position %= @now.sound.size
   @mode = :playing
+  none
+}
+
+pub fn Model.restart(edit self) -> Refusal? {
+  if @is_measuring() { return :measuring }
+  if @mode is :empty | :recording { return :no_loop }
+  @position = (-@round_trip).floor_mod(@now.sound.size)
+  @mode = :playing
+  @restarted_at = @input.size
+  @top_at = @input.size + @round_trip
   none
 }
 
@@ -179,7 +193,8 @@ fn Model.close(edit self, late_by: Int) {
   @now.has_input = List.filled(@input.size - late_by, true)
   @names_used = @now.sound.size.ceil_div(@settings.chunk_size)
   @now.chunk_names = List.filled_by(@names_used, name => name)
-  @position = late_by % @now.sound.size
+  top = @top_at else (@input.size - late_by)
+  @position = (@input.size - top).floor_mod(@now.sound.size)
   @mode = :playing
 }
 
@@ -222,6 +237,7 @@ fn Model.add(edit self, moment: Int, place: Int) {
   @now.has_input[moment] = true
 }
 
+fn Model.can_add(self, moment: Int) -> Bool { moment >= @restarted_at and not @has(moment) }
 fn Model.has(self, moment: Int) -> Bool { moment < @now.has_input.size and @now.has_input[moment] }
 fn Model.place(self, from_now: Int) -> Int { (@position + from_now).floor_mod(@now.sound.size) }
 fn Model.memory_chunks(self) -> Int { @settings.memory.ceil_div(@settings.chunk_size) }

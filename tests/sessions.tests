@@ -5,7 +5,16 @@ import random
 import ./helpers { audio_of }
 import ./model { Model }
 
-type Action = play(List<F32>) | press(Few) | double | undo | clear | set_round_trip(Few) | measure
+type Action =
+  | play(List<F32>)
+  | press(Few)
+  | double
+  | undo
+  | restart
+  | clear
+  | set_round_trip(Few)
+  | measure
+
 type Few = Int where 0 <= it <= 8
 
 // Returns the looper as the session leaves it.
@@ -22,6 +31,7 @@ fn check_session(settings: Settings, actions: [Action]) -> Looper {
       :press(late_by) => expect refusal_of(() => looper.press(late_by)) == model.press(late_by)
       :double => expect refusal_of(() => looper.double()) == model.double()
       :undo => expect refusal_of(() => looper.undo()) == model.undo()
+      :restart => expect refusal_of(() => looper.restart()) == model.restart()
       :clear => {
         looper.clear()
         model.clear()
@@ -79,7 +89,7 @@ fn random_block(edit rng: random.Rng) -> List<F32> {
 }
 
 fn random_action(edit rng: random.Rng) -> Action {
-  match rng.below(55) {
+  match rng.below(59) {
     0..=22 => :play(random_block(edit rng))
     23..=32 => :press(0)
     33..=38 => :press(rng.below(9))
@@ -87,6 +97,7 @@ fn random_action(edit rng: random.Rng) -> Action {
     43..=48 => :undo
     49..=51 => :set_round_trip(rng.below(9))
     52..=53 => :measure
+    54..=57 => :restart
     else => :clear
   }
 }
@@ -124,5 +135,21 @@ test "a late press gives the loop that a press on time would have" (seed: u64) {
     late = check_session(settings, before + blocks + [:press(delay.size)] + after)
     expect late.mode == on_time.mode and late.position() == on_time.position()
     if late.mode != :recording { expect sounds_same(audio_of(late), audio_of(on_time)) }
+  }
+}
+
+// Random sessions seldom start again between the end of the memory and a press that's late enough.
+test "starting again after a take is cut short agrees with the model" (seed: u64) {
+  var rng = random.new(seed)
+  for _ in 0..20 {
+    settings = Settings { ..random_settings(edit rng), memory: 8 + rng.below(8), max_late: 8 }
+    take_size = settings.memory.round_up(settings.chunk_size) + 1
+    var actions: List<Action> = [:press(0), :play(List.filled_by(take_size, i => F32(i + 1)))]
+    for _ in 0..1 + rng.below(2) {
+      actions += [:set_round_trip(rng.below(9)), :restart, :play(List.filled(rng.below(3), F32(9)))]
+    }
+
+    actions += [:set_round_trip(rng.below(9)), :press(rng.below(9)), :press(rng.below(9))]
+    _ = check_session(settings, actions + [:play(random_block(edit rng))])
   }
 }
