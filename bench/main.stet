@@ -49,6 +49,7 @@ fn time_calls(seconds: Size) {
   report("playing, 500 ms ahead", time_blocks(edit looper, blocks))
   looper.press()
   report("overdubbing, as far", time_blocks(edit looper, blocks))
+  report("restart, as far", List.filled_by(rounds, _ => microseconds(() => looper.restart())))
 }
 
 fn time_blocks(edit looper: Looper, count: Size) -> List<Int> {

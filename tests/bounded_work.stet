@@ -16,6 +16,7 @@ fn main() {
     snap_window: 64,
     chunk_size: 1,
     max_doublings: 1,
+    max_round_trip: 64,
   }
 
   var looper = Looper(settings), best = Map<Text, Duration>()
@@ -45,6 +46,10 @@ fn time_session(edit looper: Looper, edit best: Map<Text, Duration>) {
   looper.press()
   time(edit best, "overdubbing a doubled loop", () => play(edit looper, 64))
   looper.undo()
+  play(edit looper, length / 2)
+  looper.set_round_trip(64)
+  time(edit best, "starting again", () => looper.restart())
+  looper.set_round_trip(0)
   time(edit best, "undoing a doubling", () => looper.undo())
   time(edit best, "clearing", () => looper.clear())
 }

@@ -20,6 +20,7 @@ type Past =
   | out_of_steps
   | cut_short
   | just_cut_short
+  | just_cut_short_and_restarted
 
 type Place = just_after_start | middle | just_before_start
 
@@ -30,6 +31,7 @@ type Call =
   | late_press
   | double
   | undo
+  | restart
   | clear
   | set_round_trip
   | measure
@@ -109,15 +111,21 @@ fn Stage.perform(edit self, scene: Scene) {
 
 // Goes from the start of the first take to the start of a loop that's playing.
 fn Stage.go_through(edit self, past: Past) {
-  if past is :cut_short | :just_cut_short {
+  if past is :cut_short | :just_cut_short | :just_cut_short_and_restarted {
     @play(if past == :cut_short { 4 * phrase } else { 2 * phrase + 1 }, :loud_block)
+    if past == :just_cut_short_and_restarted {
+      @make(:set_round_trip, 1)
+      @make(:restart)
+      @play(1, :loud_block)
+    }
+
     return
   }
 
   @play(phrase, :loud_block)
   @make(:press)
   match past {
-    :first_take | :cut_short | :just_cut_short => {}
+    :first_take | :cut_short | :just_cut_short | :just_cut_short_and_restarted => {}
     :doubled => @make(:double)
     :out_of_chunks => @add_layers(2, phrase, :loud_block)
     :out_of_links => @add_layers(7, phrase, :quiet_block)
@@ -157,6 +165,7 @@ fn Stage.make(edit self, call: Call, size: Int = block_size) {
     :late_press => @looper.press(late_by: block_size) catch _ {}
     :double => @looper.double() catch _ {}
     :undo => @looper.undo() catch _ {}
+    :restart => @looper.restart() catch _ {}
     :clear => @looper.clear()
     :set_round_trip => @looper.set_round_trip(size) catch _ {}
     :measure => @looper.measure_round_trip() catch _ {}

@@ -58,6 +58,11 @@ fn main() {
     },
   )
 
+  // Starting again ends that layer in the second half, and the whole loop follows from the top.
+  run(edit looper, 3 * phrase / 2, _ => 0, at => loop_at(at + round_trip, layers - 1))
+  looper.restart()
+  run(edit looper, 2 * phrase, _ => 1, at => loop_at(at, layers - 1))
+
   faults = page_faults() - faults_before
   if faults > allowed_faults { panic("the session caused {faults} page faults") }
 }
