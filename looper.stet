@@ -235,7 +235,7 @@ fn Looper.finish_layer(edit self, input: [F32], edit output: [F32]) {
   proved require @mode == :finishing and output.size == input.size
   claim never panics except [counter.overflow]
   claim links_followed() <= 3 * input.size + 2 * links_for_lead(@round_trip, input.size)
-  claim @has_played(old self, input, output)
+  claim @has_played(old self, input, output) and @keeps_restart(old self, input.size)
 
   until_start = @length() - @position()
   size = min(input.size, until_start)
@@ -262,7 +262,10 @@ pub fn Looper.press(edit self, late_by: Size = 0) fails Refusal {
   claim never allocates
   claim never frees
   claim never panics except [counter.overflow]
-  claim links_followed() <= 4 * (late_by + @settings.snap_window) + 1
+  claim links_followed()
+    <= 4 * (late_by + @settings.snap_window)
+      + 1
+      + (if (old self).mode_at_foot(late_by) == :recording { @restart_lead() } else { 0 })
   claim fails
     == ((old self).is_measuring()
       or late_by > @settings.max_late
@@ -270,7 +273,7 @@ pub fn Looper.press(edit self, late_by: Size = 0) fails Refusal {
   claim if (old self).is_measuring() { fails :measuring }
   claim if fails { identical(self, old self) }
   claim identical(@recent_input(), (old self).recent_input())
-  claim @keeps_round_trip(old self)
+  claim @keeps_round_trip(old self) and @keeps_restart(old self, 0)
   claim if succeeds {
     not @was_cut_short() and match (old self).mode_at_foot(late_by) {
       :empty => @has_begun_take(late_by)
@@ -315,8 +318,8 @@ fn Looper.close_take(edit self, late_by: Size) fails Refusal {
 fn Looper.close_cut_take(edit self, late_by: Size) {
   proved require @is_cut_short and @unrecorded() <= late_by <= @settings.max_late
   claim never panics except [counter.overflow]
-  claim links_followed() <= 4 * late_by
-  claim @has_closed_take(old self, late_by) and not @is_cut_short
+  claim links_followed() <= 4 * late_by + @restart_lead()
+  claim @has_closed_take(old self, late_by) and not @is_cut_short and @keeps_restart(old self, 0)
 
   excess = late_by - @tape.unrecorded()
   @tape.reopen()
@@ -329,13 +332,14 @@ fn Looper.close_cut_take(edit self, late_by: Size) {
   @tape.close(excess, late_by: restart.time)
   @tape.restart(restart.round_trip)
   @tape.skip(late_by - restart.time)
+  proof span.wraps_in_stages(-restart.round_trip, late_by - restart.time, @tape.sound.size)
 }
 
 fn Looper.begin_layer(edit self, late_by: Size) {
   proved require not @is_measuring() and @has_loop() and late_by <= @settings.max_late
   claim never panics except [counter.overflow]
   claim links_followed() <= 4 * (late_by + @settings.snap_window)
-  claim @has_begun_layer(old self, late_by)
+  claim @has_begun_layer(old self, late_by) and @keeps_restart(old self, 0)
 
   reach = snap.reach_back(@position(), @length(), late_by, @settings.snap_window)
 
@@ -382,7 +386,7 @@ pub fn Looper.double(edit self) fails Refusal {
   claim if (old self).is_measuring() { fails :measuring }
   claim if fails { identical(self, old self) } else { @has_doubled(old self) }
   claim identical(@recent_input(), (old self).recent_input())
-  claim @keeps_round_trip(old self)
+  claim @keeps_round_trip(old self) and @keeps_restart(old self, 0)
 
   if @is_measuring() { fail :measuring }
   if @mode is :empty | :recording { fail :no_loop }
@@ -404,7 +408,7 @@ pub fn Looper.undo(edit self) fails Refusal {
   claim if (old self).is_measuring() { fails :measuring }
   claim if fails { identical(self, old self) } else { @has_undone(old self) }
   claim identical(@recent_input(), (old self).recent_input())
-  claim @keeps_round_trip(old self)
+  claim @keeps_round_trip(old self) and @keeps_restart(old self, 0)
 
   if @is_measuring() { fail :measuring }
   if @undo_steps() == 0 { fail :nothing_to_undo }
@@ -415,6 +419,17 @@ pub fn Looper.undo(edit self) fails Refusal {
 // Starts the loop again from the top. The next output is the whole loop's first sample, so the
 // position is a round trip before that. A layer that's being recorded ends, and keeps what it has.
 pub fn Looper.restart(edit self) fails Refusal {
+  claim terminates
+  claim never allocates
+  claim never frees
+  claim never panics
+  claim links_followed() <= @round_trip
+  claim succeeds == (not (old self).is_measuring() and (old self).has_loop())
+  claim if (old self).is_measuring() { fails :measuring }
+  claim if fails { identical(self, old self) } else { @has_restarted(old self) }
+  claim identical(@recent_input(), (old self).recent_input())
+  claim @keeps_round_trip(old self)
+
   if @is_measuring() { fail :measuring }
   if @mode is :empty | :recording { fail :no_loop }
   @tape.restart(@round_trip)

@@ -18,6 +18,20 @@ internal spec fn Looper.recent_input(self) -> [F32] { @recent.in_order() }
 // How many samples have come in since the last one that's in the loop.
 internal spec fn Looper.unrecorded(self) -> Int { @tape.since(@tape.snapshot()) }
 
+// How many samples have come in since the loop was last started again, if it has been.
+internal spec fn Looper.restarted_ago(self) -> Int? {
+  if @last_restart is some(restart) { @tape.time - restart.time } else { none }
+}
+
+// The round trip when the loop was last started again, or 0 if it hasn't been.
+spec fn Looper.restart_lead(self) -> Int { @last_restart?.round_trip else 0 }
+
+// The last restart is the same one, and is this many samples further in the past.
+spec fn Looper.keeps_restart(self, before: Looper, elapsed: Int) -> Bool {
+  @restarted_ago() == before.restarted_ago().map(ago => ago + elapsed)
+    and @restart_lead() == before.restart_lead()
+}
+
 internal spec fn Looper.has_loop(self) -> Bool { @mode is :playing | :overdubbing | :finishing }
 
 // The memory ended the first take, and there has been no press since.
@@ -45,6 +59,7 @@ spec fn Looper.differs_only_in_round_trip(self, before: Looper) -> Bool {
     and @mode == before.mode
     and identical(@tape, before.tape)
     and identical(@recent, before.recent)
+    and @keeps_restart(before, 0)
     and @was_cut_short() == before.was_cut_short()
 }
 
@@ -67,6 +82,11 @@ spec fn Looper.is_valid(self) -> Bool {
       @mode is :empty | :playing
         and running.longest == @settings.max_round_trip
         and running.input.size <= 2 * running.longest
+    })
+    and (if @last_restart is some(restart) {
+      @has_loop()
+        and 0 <= restart.time <= @tape.time
+        and restart.round_trip <= @settings.max_round_trip
     })
     and match @mode {
       :empty => @tape.is_taking() and @sound().size == 0
@@ -102,6 +122,7 @@ spec fn Looper.has_run(
     and outcome == (if is_cut_now { :take_cut_short } else { :ok })
     and @was_cut_short() == (before.was_cut_short() or is_cut_now)
     and @keeps_round_trip(before)
+    and @keeps_restart(before, input.size)
 }
 
 // A measurement takes 2M + 1 samples, where M is the longest round trip. They're silent but for the
@@ -127,6 +148,7 @@ spec fn Looper.has_measured(
     and @has_listened(before, before.measured() + input[..size], outcome)
     and @mode == before.mode
     and @was_cut_short() == before.was_cut_short()
+    and @keeps_restart(before, input.size)
     and identical(@sound(), before.sound())
     and identical(@steps(), before.steps())
     and @has_copied_no_chunk(before)
@@ -220,26 +242,28 @@ spec fn Looper.has_begun_take(self, late_by: Int) -> Bool {
     and identical(@sound(), newest(@recent_input(), late_by))
 }
 
-// The take ends where the foot came down, and the loop has been going around since then.
+// The take ends where the foot came down, and the loop has been going around since then, or since
+// it was started again.
 spec fn Looper.has_closed_take(self, before: Looper, late_by: Int) -> Bool {
   since_cut = if before.was_cut_short() { before.unrecorded() } else { 0 }
   length = before.sound().size + since_cut - late_by
+  since_top = (before.restarted_ago() else late_by) - before.restart_lead()
 
   @mode == :playing
     and 0 < length <= before.sound().size
     and identical(@sound(), before.sound()[..length])
-    and @at() == wrap(late_by, @sound().size)
+    and @at() == wrap(since_top, @sound().size)
     and @unrecorded() == late_by
     and @steps().size == 0
 }
 
 // The loop as it was becomes an undo step. The layer has the input from as far back as the press
-// reaches, where it was played, except for what's in the loop already.
+// reaches, where it was played, except for what's in the loop already or came before a restart.
 spec fn Looper.has_begun_layer(self, before: Looper, late_by: Int) -> Bool {
   length = before.sound().size
   since_start = wrap(before.at() - late_by, length)
   reach = late_by + if since_start <= @settings.snap_window { since_start } else { 0 }
-  ago = min(reach, before.unrecorded())
+  ago = min(min(reach, before.unrecorded()), before.restarted_ago() else reach)
   notes = newest(@recent_input(), ago)
 
   @mode == :overdubbing
@@ -287,4 +311,17 @@ spec fn Looper.has_undone(self, before: Looper) -> Bool {
     and @unrecorded() == before.tape.since(step)
     and @mode == :playing
     and not @was_cut_short()
+}
+
+// The position is a round trip before the start. Any layer has ended, and keeps what it has.
+spec fn Looper.has_restarted(self, before: Looper) -> Bool {
+  @mode == :playing
+    and @at() == wrap(-@round_trip, @sound().size)
+    and @restarted_ago() == 0
+    and @restart_lead() == @round_trip
+    and identical(@sound(), before.sound())
+    and identical(@steps(), before.steps())
+    and @unrecorded() == before.unrecorded()
+    and @was_cut_short() == before.was_cut_short()
+    and @has_copied_no_chunk(before)
 }

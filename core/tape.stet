@@ -196,7 +196,7 @@ pub fn Tape.close(edit self, excess: Size = 0, late_by: Size = 0) {
   claim links_followed() <= 3 * excess + late_by + 1
   claim @is_looping() and @has_same_memory(old self) and @undo_steps() == 0
   claim identical(@sound, (old @sound)[..old @sound.size - excess])
-  claim @is_as_closed() and @unrecorded() == late_by
+  claim @is_as_closed() and @unrecorded() == late_by and @at() == wrap(late_by, @sound.size)
 
   @shorten(excess)
   @head = Head { link: @chain.next(@head.link) }
@@ -218,6 +218,10 @@ pub fn Tape.skip(edit self, distance: Size) {
 // ends.
 pub fn Tape.restart(edit self, lead: Size) {
   proved require @is_looping()
+  claim never panics
+  claim links_followed() <= lead
+  claim @is_looping() and identical(self, Tape { ..old self, head: @head })
+  claim @at() == wrap(-lead, @sound.size)
 
   @head = Head { link: @chain.start }
   @move_back(lead % @length())

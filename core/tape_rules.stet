@@ -49,13 +49,9 @@ pub spec fn Tape.is_looping(self) -> Bool {
     and @recorded_until <= @time <= counter.limit
 }
 
-// The loop is the first take, which has only been played since it was closed.
+// The loop is the first take, which has only been played or started again since it was closed.
 pub spec fn Tape.is_as_closed(self) -> Bool {
-  @is_looping()
-    and @laps == 1
-    and @history.size == 0
-    and @recorded_until == 0
-    and @at() == wrap(@time, @sound.size)
+  @is_looping() and @laps == 1 and @history.size == 0 and @recorded_until == 0
 }
 
 spec fn Tape.index_of(self, head: Head) -> Int { quotient(head.in_phrase, @chunk_size) }
