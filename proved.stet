@@ -74,6 +74,10 @@ pub fn late_press_loses_no_notes(edit looper: Looper, edit early: Block, edit re
   _ = looper.process(early.input, edit early.output)
   proof span.wraps_in_stages(start + early.input.size, -early.input.size, sound.size)
   looper.press(late_by: early.input.size) catch _ { never }
+  prove identical(looper.sound(), layered(sound, start, early.input)) by {
+    prove identical(newest(looper.recent_input(), early.input.size), early.input)
+  }
+
   _ = looper.process(rest.input, edit rest.output)
   proof mix.layer_in_parts(sound, start, early.input, rest.input)
 }
@@ -224,6 +228,68 @@ pub fn no_measured_input_is_taken(edit looper: Looper, edit noise: Block, late_b
   looper.measure_round_trip()
   _ = looper.process(noise.input, edit noise.output)
   looper.press(late_by)
+}
+
+// After starting again, the blocks together play the loop from its very first sample, whatever
+// their sizes and the round trip. The loop and its undo steps are as they were.
+pub fn restart_plays_from_the_top(edit looper: Looper, edit blocks: [Block]) {
+  require looper.mode is :playing | :overdubbing | :finishing, not looper.is_measuring()
+  spec sound = (old looper).sound()
+  claim never panics except [counter.overflow]
+  claim every k in 0..blocks.size {
+    plays_from(sound, total_size(old blocks, k), blocks[k].output)
+  }
+
+  claim identical(looper.sound(), sound) and identical(looper.steps(), (old looper).steps())
+
+  looper.restart() catch _ { never }
+  for k in 0..blocks.size {
+    invariant looper.mode == :playing and not looper.is_measuring()
+    invariant identical(looper.sound(), sound) and identical(looper.steps(), (old looper).steps())
+    invariant looper.at() == wrap(total_size(old blocks, k) - looper.round_trip, sound.size)
+    invariant every later in k..blocks.size {
+      blocks[later].input.size == (old blocks)[later].input.size
+    }
+
+    invariant every done in 0..k {
+      plays_from(sound, total_size(old blocks, done), blocks[done].output)
+    }
+
+    edit block = blocks[k]
+    spec position = total_size(old blocks, k) - looper.round_trip
+    proof span.wraps_ahead(position, looper.round_trip, block.input.size, sound.size)
+    proof span.wraps_in_stages(position, block.input.size, sound.size)
+    _ = looper.process(block.input, edit block.output)
+  }
+}
+
+// How many samples the first blocks have.
+spec fn total_size(blocks: [Block], count: Int) -> Int {
+  blocks[..count.clamp(0, blocks.size)].sum(block => block.input.size)
+}
+
+spec fn plays_from(sound: [F32], start: Int, output: [F32]) -> Bool {
+  sound.size > 0
+    and every i in 0..output.size { identical(output[i], sound[wrap(start + i, sound.size)]) }
+}
+
+// A press that reaches back past starting again adds all that was played since, and nothing from
+// before, which would be in the wrong place.
+pub fn no_note_crosses_a_restart(edit looper: Looper, edit since: Block, late_by: Size)
+    fails Refusal {
+  require late_by >= since.input.size
+  proved require not looper.was_cut_short()
+  spec sound = (old looper).sound()
+  claim if succeeds {
+    identical(looper.sound(), layered(sound, wrap(-looper.round_trip, sound.size), since.input))
+  }
+
+  looper.restart()
+  spec start = looper.at()
+  _ = looper.process(since.input, edit since.output)
+  proof span.wraps_in_stages(start + since.input.size, -since.input.size, sound.size)
+  looper.press(late_by)
+  prove identical(newest(looper.recent_input(), since.input.size), since.input)
 }
 
 // The calls for a display can be made at any time.
