@@ -174,7 +174,6 @@ fn Looper.measure(edit self, input: [F32], edit output: [F32]) -> Outcome {
   size = min(input.size, running.left())
   running.process(input[..size], edit output[..size])
   @recent.add_silence(size)
-  proof span.wraps_in_stages(@unrecorded(), size, @sound().size)
   proof span.wraps_in_stages(@at() + size, input.size - size, @sound().size)
   if @mode == :playing { @tape.skip(size) }
   if running.left() > 0 { return :ok }
@@ -199,7 +198,6 @@ inline fn Looper.run(edit self, input: [F32], edit output: [F32]) -> Outcome {
   claim @has_run(old self, input, output, result)
 
   @recent.add(input)
-  proof span.wraps_in_stages(@unrecorded(), input.size, @sound().size)
   match @mode {
     :empty => output.fill(0.0)
     :recording => return @record(input, edit output)

@@ -247,10 +247,6 @@ pub fn restart_plays_from_the_top(edit looper: Looper, edit blocks: [Block]) {
     invariant looper.mode == :playing and not looper.is_measuring()
     invariant identical(looper.sound(), sound) and identical(looper.steps(), (old looper).steps())
     invariant looper.at() == wrap(total_size(old blocks, k) - looper.round_trip, sound.size)
-    invariant every later in k..blocks.size {
-      blocks[later].input.size == (old blocks)[later].input.size
-    }
-
     invariant every done in 0..k {
       plays_from(sound, total_size(old blocks, done), blocks[done].output)
     }

@@ -272,7 +272,6 @@ pub proof fn added_is_valid(
 
   version.places_fit(before)
   version.places_run(start, place, input.size, now.phrase, size)
-  prove start + input.size <= before.sound.size
   mix.layer_within_a_pass(before.sound, start, input)
   prove before.row(place.index).size == before.laps
   prove every position in 0..now.sound.size {
@@ -288,5 +287,4 @@ pub proof fn added_is_valid(
   prove now.has_valid_links()
   prove now.has_valid_chunks()
   prove now.holds_its_sound()
-  prove owns_newer(now, layer)
 }

@@ -64,6 +64,7 @@ pub fn Measurement.process(edit self, input: [F32], edit output: [F32]) {
   }
 
   for i, sample in input {
+    // The samples so far have been counted, and the peak is the loudest of them.
     invariant identical(@input, old @input + input[..i]) and @time == old @time + i
     invariant has_peak(@input, @longest, @peak, @peak_time)
 

@@ -299,6 +299,7 @@ pub fn Tape.play(edit self, edit output: [F32]) {
 
   var done = 0
   while done < output.size {
+    // Each move along the chain passes at least one sample.
     invariant links_followed() <= done
 
     // Only the head has moved, and the output so far is what it has passed.
