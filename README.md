@@ -39,14 +39,15 @@ so pass pedal events to your audio callback and make them there, between blocks.
 | `press(late_by = 0)` | The pedal. It begins the first take, then closes it, and then begins and ends layers in turn. `late_by` is how long ago the foot came down, counted back along the input. A layer that's ended late keeps what was played in that time. |
 | `double()` | Repeats the loop to twice its length, so that later layers can differ between the halves. |
 | `undo()` | Takes back the newest layer or doubling, and plays on from the same place. |
+| `restart()` | Starts the loop again from the top, at once, so the next output is the whole loop's first sample. It ends any layer, which keeps what it has, and a later layer can't reach back past it. It isn't an undo step. |
 | `clear()` | Erases the loop and its undo steps. |
 | `set_round_trip(samples)` | Says how long sound takes to leave the sound card and come back. |
 | `measure_round_trip()` | Begins to find that out, with a click. |
 | `copy_to(edit output)` | Copies out the whole loop, once the first take is closed. Its work does grow with the loop (about 1 ms for a minute at 48 kHz), so it can hold up the audio. |
 | `mode`, `length()`, `position()`, `undo_steps()`, `used_chunks()`, `round_trip`, `is_measuring()` | For a display. |
 
-`press`, `double`, `undo`, `set_round_trip` and `measure_round_trip` fail with a `Refusal` when they can't
-be done, and then change nothing.
+`press`, `double`, `undo`, `restart`, `set_round_trip` and `measure_round_trip` fail with a `Refusal` when
+they can't be done, and then change nothing.
 
 | Setting | From `for_rate` | What it is |
 |-|-|-|
@@ -75,6 +76,10 @@ looper.set_round_trip(576)  // 12 ms at 48 kHz
 
 The output jumps when the round trip changes, and a take's first repeat skips that much of its opening.
 `position()` is still where the next input lands.
+
+`restart()` skips none of the opening, so it puts the position a round trip before the start. For that
+long, the input still answers what was heard before. A layer that's begun so soon has those notes at the
+loop's end, as a pickup.
 
 If you don't know it, have the student hold the microphone to the speaker, or connect a cable, and measure
 it while nothing is being recorded:
@@ -114,7 +119,8 @@ synthesized guitar. It draws the loop after each step, and saves the sound.
 ## How it works
 
 - The loop is a circular chain of links (core/chain.stet), each pointing to a chunk of samples for each
-  lap. Doubling only doubles the number of laps, which share their chunks.
+  lap. Doubling only doubles the number of laps, which share their chunks. The chain keeps its first link,
+  so starting again only walks a round trip back from there.
 - A layer swaps the links that it passes for copies, and copies a chunk when it first adds sound to it
   (core/tape.stet). The old links stay joined as an arc, so undo splices them back in one go.
 - Chunks and links come from queues (core/pool.stet), and an undo step holds its place in each. So
@@ -143,11 +149,14 @@ NaNs count as one.
   from the same place. It's refused only when no step is left, or during a measurement.
 - **Each note of a layer is in the loop once, in its place,** however quiet it is. A late press adds the
   input since the foot came down, or since the loop's start if it snaps, but never reaches back past
-  input that's already in the loop. A layer that's ended just before the start runs on to it, and no
-  further, unless the press arrives after the start. Then it stops when the press arrives.
+  input that's already in the loop, or past a `restart`. A layer that's ended just before the start runs on
+  to it, and no further, unless the press arrives after the start. Then it stops when the press arrives.
 - **A note that's played in time lands on the sample that was heard,** if the round trip is right. Each
   output sample is the one that the input will land on a round trip later, with all that has been added to
-  it so far.
+  it so far, unless the loop is started again in between.
+- **Starting again plays the loop from its very first sample,** whatever the round trip and the size of the
+  blocks. It ends any layer, and changes no sample and no undo step. It's refused only with no loop, during
+  the first take, or during a measurement.
 - **A measurement** plays the silence and the click above, and takes the earliest of the loudest samples
   from the click on for the echo, unless it's under 1/128. Only that and `set_round_trip` change the round
   trip. Neither changes the loop or its undo steps, and a press that reaches back into a measurement finds
@@ -161,11 +170,12 @@ NaNs count as one.
 - **A good call can't panic.** That covers every call on a looper once it's made. The one exception is a
   count of samples, chunks or links that passes 2^62 with no `clear`, which is three million years of
   samples at 48 kHz.
-- **`process`, `press`, `double`, `undo`, `clear`, `set_round_trip` and `measure_round_trip`** never
-  allocate or free memory, and never hang. Their moves from link to link have a bound that doesn't depend
-  on the loop. A block makes at most three for each sample and one more, and with a round trip, another two
-  for each sample of the block and of the round trip. A press makes at most four for each sample of
-  `late_by` and `snap_window` and one more.
+- **`process`, `press`, `double`, `undo`, `restart`, `clear`, `set_round_trip` and `measure_round_trip`**
+  never allocate or free memory, and never hang. Their moves from link to link have a bound that doesn't
+  depend on the loop. A block makes at most three for each sample and one more, and with a round trip,
+  another two for each sample of the block and of the round trip. A press makes at most four for each
+  sample of `late_by` and `snap_window` and one more. `restart` makes at most one for each sample of the
+  round trip, and a late press that closes the take after a `restart` can make that many more.
 - **`for_rate`** gives the 250 ms, 100 ms and 500 ms above, rounded down to whole samples.
 
 Only tested, by examples and by comparing random sessions with a slow model, bit for bit, on samples
@@ -175,7 +185,8 @@ from past full scale down to the faintest:
 - Which doublings are refused for `max_doublings` or for memory, and which `Refusal` a call gives outside
   a measurement.
 - From any state but a measurement or the end of a layer, a late press gives the loop that a press on time
-  would have. proved.stet has that only for closing the take, and for a layer that doesn't snap.
+  would have, if only blocks came in between. proved.stet has that only for closing the take, and for a
+  layer that doesn't snap.
 
 Bounded work is proved only for moves along the chain, which are counted as calls of `Chain.next` and
 `Chain.previous`. Copying a link also takes a step for each lap, so that grows as the loop is doubled, up
