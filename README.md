@@ -51,7 +51,7 @@ they can't be done, and then change nothing.
 
 | Setting | From `for_rate` | What it is |
 |-|-|-|
-| `memory` | as given | The longest loop. What the loop doesn't use holds undo steps, so allow twice the loop to undo a whole pass. Each repeat of a doubled phrase counts as whole chunks. |
+| `memory` | as given | The longest loop, once it's rounded up to whole chunks. What the loop doesn't use holds undo steps, so allow twice the loop to undo a whole pass. Each repeat of a doubled phrase counts as whole chunks. |
 | `max_late` | 250 ms | The largest `late_by`. |
 | `snap_window` | 100 ms | A layer that's begun this soon after the loop's start reaches back to it, and one that's ended this soon before the start runs on to it. |
 | `chunk_size` | 1,024 | How many samples are copied at a time. |
@@ -149,22 +149,23 @@ NaNs count as one.
   from the same place. It's refused only when no step is left, or during a measurement.
 - **Each note of a layer is in the loop once, in its place,** however quiet it is. A late press adds the
   input since the foot came down, or since the loop's start if it snaps, but never reaches back past
-  input that's already in the loop, or past a `restart`. A layer that's ended just before the start runs on
-  to it, and no further, unless the press arrives after the start. Then it stops when the press arrives.
-- **A note that's played in time lands on the sample that was heard,** if the round trip is right. Each
-  output sample is the one that the input will land on a round trip later, with all that has been added to
-  it so far, unless the loop is started again in between.
+  input that's already in the loop, or past a `restart`.
+- **A layer that's ended just before the start runs on to it,** and no further. If the press only arrives
+  after the start, the layer stops then. That last part holds only for a loop that's longer than
+  `snap_window`. On a shorter one, the layer can run on for another pass (see REVIEWS.md).
+- **A note that's played in time lands on the sample that was heard,** if the round trip is right, and the
+  loop doesn't jump while the note is on its way. It jumps at a `restart`, and when a late press closes a
+  take that was cut short. A doubling in that time can put the note at the same place in the second half.
 - **Starting again plays the loop from its very first sample,** whatever the round trip and the size of the
   blocks. It ends any layer, and changes no sample and no undo step. It's refused only with no loop, during
   the first take, or during a measurement.
-- **A measurement** plays the silence and the click above, and takes the earliest of the loudest samples
-  from the click on for the echo, unless it's under 1/128. Only that and `set_round_trip` change the round
-  trip. Neither changes the loop or its undo steps, and a press that reaches back into a measurement finds
-  silence there.
+- **A measurement** plays the silence and the click above. The echo is the loudest sample from the click on,
+  or the earliest in a tie, unless it's under 1/128. Only a measurement and `set_round_trip` change the
+  round trip. Neither changes the loop or its undo steps, and a press that reaches back into a measurement
+  finds silence there.
 - **A shortage of memory never costs sound.** A layer always finds room, and changes no sample but those
-  that it plays a sound over. Undo steps go oldest first, and only past `max_undo_steps` or when the
-  chunks or links that have been acquired leave no room for them. That can include the step of the layer
-  that's being recorded.
+  that it plays a sound over. Undo steps go oldest first, and only when there are more than
+  `max_undo_steps`, or the chunks or links run out. Even the layer that's being recorded can lose its step.
 - **Doubling** gives the same loop twice. Neither it nor a silent block copies a chunk.
 - **A refused call changes nothing.**
 - **A good call can't panic.** That covers every call on a looper once it's made. The one exception is a
@@ -172,10 +173,13 @@ NaNs count as one.
   samples at 48 kHz.
 - **`process`, `press`, `double`, `undo`, `restart`, `clear`, `set_round_trip` and `measure_round_trip`**
   never allocate or free memory, and never hang. Their moves from link to link have a bound that doesn't
-  depend on the loop. A block makes at most three for each sample and one more, and with a round trip,
-  another two for each sample of the block and of the round trip. A press makes at most four for each
-  sample of `late_by` and `snap_window` and one more. `restart` makes at most one for each sample of the
-  round trip, and a late press that closes the take after a `restart` can make that many more.
+  depend on the loop:
+  - A block makes at most 3 for each sample, plus 1. A round trip adds 2 for each sample of the block and
+    of the round trip.
+  - A press makes at most 4 for each sample of `late_by` and `snap_window`, plus 1.
+  - `restart` makes at most 1 for each sample of the round trip. A late press that then closes the take
+    can make those moves again.
+  - `undo` makes at most 2, and the rest make none.
 - **`for_rate`** gives the 250 ms, 100 ms and 500 ms above, rounded down to whole samples.
 
 Only tested, by examples and by comparing random sessions with a slow model, bit for bit, on samples
@@ -184,9 +188,10 @@ from past full scale down to the faintest:
   only tested that undo steps last as long as they could, and that `used_chunks` is right.
 - Which doublings are refused for `max_doublings` or for memory, and which `Refusal` a call gives outside
   a measurement.
-- From any state but a measurement or the end of a layer, a late press gives the loop that a press on time
-  would have, if only blocks came in between. proved.stet has that only for closing the take, and for a
-  layer that doesn't snap.
+- A late press gives the loop that a press on time would have, unless it ends a layer or the foot came down
+  during a measurement. It's also proved for closing the take, and for a layer that's begun from plain
+  playing and doesn't snap. All of this supposes that only blocks came in between. If a `restart` or an
+  `undo` has ended a layer meanwhile, a press that was meant to end it begins a new one.
 
 Bounded work is proved only for moves along the chain, which are counted as calls of `Chain.next` and
 `Chain.previous`. Copying a link also takes a step for each lap, so that grows as the loop is doubled, up
