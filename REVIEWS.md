@@ -56,3 +56,51 @@ of 2.
    start, undo, and press on time. The loop is 91 92 3 4 5 6 again.
 8. **Should quiet passes cost undo steps?** As NOTES.md says, passes of one short note over a 20 s loop
    leave 10 steps, with only 948 of the 2,813 chunks in use.
+
+## 2027-01-07, second review, at 06e99a3
+
+One new bug: a program that uses the looper can't be released. I found no new fault in the sound. The bug
+above is still open.
+
+**Tried,** where the first review didn't look:
+- Adding the package to a new program, from its folder and from `stet publish`'s archive, and releasing that.
+- 3,000 random sessions of 200 calls against the slow model, in an optimized build. They had snap windows and
+  round trips longer than the memory, `max_late` equal to it, one undo step, chunks of 1 to 100, one buffer
+  for both input and output, and samples of -0 or of any bits. All agreed.
+- Times on loops doubled 4 and 11 times, up to 53 minutes long, with a round trip of 500 ms and with
+  subnormal samples. The slowest block of 64 took 0.55 ms, and every other took under 0.1 ms.
+- README.md's figures for memory, which hold, and settings that are too large to allocate.
+- The demo's WAV file, whose header is right and whose bars repeat exactly, before and after the undo. I also
+  saved it through a link, and to a folder that doesn't exist.
+
+### Bug: a program that calls `press` or `process` fails `stet release`
+- **Input.** In an empty folder, run `stet new . tool`, and empty src/ and test/. Run
+  `stet add PATH/TO/THIS/FOLDER music/looper`, as README.md says, and save README.md's first example as
+  src/main.stet. Run `stet release`. This was with Stet 55.
+- **Right answer.** It writes out/main. SPEC.md asks for a package that other programs import, and a release
+  is how they ship.
+- **What it did.** It built no release:
+
+      deps/music.looper/core/span.stet:37: not proved: no proof was found. The search reached its limit at the end of the function.
+        It couldn't prove `wrap(wrap(count, size) + more, size) == wrap(count + more, size)`.
+        76 more claims are held up by this one, ...
+      release: FAILED: the claim at deps/music.looper/core/span.stet:37 isn't proved.
+
+- One call of `press` or of `process` is enough. A program that only makes a looper and calls `clear` or
+  `length` is released.
+- That program's `stet prove` fails in the same way, with or without `--thorough`. So does its release with
+  `--fresh`, under another scope, from the published archive, or with this project's proofs/found/ copied in.
+- It's easy to miss. This package's own `stet release` passes, and so do the program's `stet check`,
+  `stet build` and `stet prove deps`. The built example prints the right samples.
+
+### For the owner to decide
+These follow the eight above. Each was seen with `for_rate(48_000, memory_seconds: 60)`, and could be what's
+wanted.
+
+9. **Should a press snap to the start of a doubled loop's second half?** Record 2 s and double it. Play a note
+   from the start of the second half, and press 60 ms into it. Those 2,880 samples are lost, though at the
+   start of the first half they're all kept. The halves sound the same until one has a layer, so the student
+   can't hear which start will snap.
+10. **Should a late press reach back past `clear`?** Record 100 ms of a layer, clear, play 10 ms of silence,
+    and call `press(late_by: 1_920)`. The foot came down to end the layer, but a new take begins, and opens
+    with 1,440 samples of the layer that was erased. Question 1 asks the same of a restart and an undo.
