@@ -27,6 +27,7 @@
 8. When I start again, the next thing that I hear is the loop from its very first sample, whatever the
    round trip and the size of the blocks.
 9. Starting again never changes a sample of the loop, or costs me an undo step.
+10. A program that uses the looper can be released.
 
 ## Other rules
 - The first take isn't an undo step. `clear` removes it, and can't be undone. There's no redo.

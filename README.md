@@ -201,5 +201,8 @@ round trip or memory to spare, on a loop of 100,000 chunks. Another times the ma
 third measures the longest round trip in a session with twenty minutes of memory. It checks the samples
 that are played before and after, and that the session causes next to no page faults.
 
+That a program which uses the looper can be released is tested by a script too. It releases the first
+example above, a program that makes every call, and one for each call.
+
 Checked at run time, with a panic: settings that are out of range or too large to allocate, a buffer of
 the wrong size, and `copy_to` during the first take.

@@ -35,6 +35,24 @@ pub spec fn wrap(count: Int, size: Int) -> Int {
 
 pub proof fn wraps_in_stages(count: Int, more: Int, size: Int) {
   claim wrap(wrap(count, size) + more, size) == wrap(count + more, size)
+
+  // Without this step the proof takes a long search, which an importer's release may not finish.
+  if size > 0 {
+    drops_turns(wrap(count, size) + more, count.floor_div(size), size)
+  }
+}
+
+proof fn drops_turns(count: Int, turns: Int, size: Int) {
+  require size > 0
+  claim wrap(count + turns * size, size) == wrap(count, size)
+
+  // Both counts are the same place, after some number of whole turns.
+  wraps_to_place(count.floor_div(size) + turns, wrap(count, size), size)
+}
+
+proof fn wraps_to_place(turns: Int, place: Int, size: Int) {
+  require 0 <= place < size
+  claim wrap(turns * size + place, size) == place
 }
 
 pub proof fn wraps_past_whole_turns(count: Int, more: Int, size: Int) {

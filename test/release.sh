@@ -29,7 +29,7 @@ $(printf '  %s\n' "$@")
   Console.print("{output}")
 }
 END
-  stet release --fix
+  stet release
 }
 
 # These are all the calls in README.md's table. They're released together, and then one at a time.
