@@ -1,9 +1,16 @@
 import looper { Looper, Settings }
-import ./helpers { contents, listen, looping, play, small }
+import ./helpers {
+  ahead_by, contents, count_to, hear, listen, looping, play, small, with_round_trip,
+}
 
 // Returns a silent loop of ten samples, whose presses snap from up to two samples away.
 fn snapping() -> Looper {
   looping(List.filled(10, 0), Settings { ..small, snap_window: 2 })
+}
+
+// Returns a looper that's playing 1 to 6, from the start.
+fn counting(snap_window: Size, block: Size) -> Looper {
+  ahead_by(0, count_to(6), block, Settings { ..with_round_trip, snap_window })
 }
 
 test "a layer that's begun just after the start has the notes from the start" {
@@ -70,4 +77,36 @@ test "a finishing layer still ends at the start if the loop is doubled first" {
   looper.double()
   _ = play(edit looper, [1, 2, 9, 9])
   expect contents(looper) == List.filled(18, 0) + [1, 2]
+}
+
+test "a layer that's begun just after a repeat's start has the notes from there" {
+  (doublings, block) = (each(1, 2), each(1..=20))
+  earlier = count_to(6).repeat((1 << doublings) - 1)
+  var looper = counting(2, block)
+  for _ in 0..doublings { looper.double() }
+  _ = hear(edit looper, List.filled(earlier.size, 0) + [10, 20], block)
+  looper.press()
+  _ = hear(edit looper, [30], block)
+  expect contents(looper) == earlier + [11, 22, 33, 4, 5, 6]
+}
+
+test "a layer that's ended just before a repeat's start runs on to it, and no further" {
+  block = each(1..=6)
+  var looper = counting(2, block)
+  looper.double()
+  looper.press()
+  _ = hear(edit looper, List.filled(5, 10), block)
+  looper.press()
+  expect looper.mode == :finishing
+  _ = hear(edit looper, [10, 10], block)
+  expect looper.mode == :playing and contents(looper) == [11, 12, 13, 14, 15, 16, 1, 2, 3, 4, 5, 6]
+}
+
+test "a doubling chooses its half by the whole loop's start, and not by a repeat's" {
+  (pressed_at, position) = each((5, 5), (11, 23))
+  var looper = counting(2, 6)
+  looper.double()
+  _ = listen(edit looper, pressed_at)
+  looper.double()
+  expect looper.position() == position
 }
