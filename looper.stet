@@ -361,7 +361,7 @@ fn Looper.since_restart(self) -> Int { @tape.time - (@last_restart?.time else 0)
 
 fn Looper.is_ahead_of_start(self, late_by: Size) -> Bool {
   proved require @has_loop()
-  claim result == @is_near_start(late_by)
+  claim result == @is_near_start(late_by, @sound().size)
 
   snap.is_ahead_of_start(@position(), @length(), late_by, @settings.snap_window)
 }

@@ -82,21 +82,36 @@ pub fn late_press_loses_no_notes(edit looper: Looper, edit early: Block, edit re
   proof mix.layer_in_parts(sound, start, early.input, rest.input)
 }
 
-// A press just after the loop's start gives the loop that a press on the start would have.
+// A press just after the start of any repeat gives the loop that a press on that start would have.
 pub fn snap_loses_no_notes(edit looper: Looper, edit early: Block, edit rest: Block) {
-  require looper.mode == :playing, not looper.is_measuring(), looper.position() == 0
-  require early.input.size <= looper.settings.snap_window, early.input.size < looper.length()
+  require looper.mode == :playing, not looper.is_measuring()
+  require early.input.size <= looper.settings.snap_window
+  proved require looper.in_phrase() == 0 and early.input.size < looper.phrase()
   claim never panics except [counter.overflow]
   claim identical(
     looper.sound(),
-    layered((old looper).sound(), 0, old early.input + old rest.input),
+    layered((old looper).sound(), (old looper).at(), old early.input + old rest.input),
   )
 
   spec sound = looper.sound()
+  spec start = looper.at()
   _ = looper.process(early.input, edit early.output)
   looper.press() catch _ { never }
   _ = looper.process(rest.input, edit rest.output)
-  proof mix.layer_in_parts(sound, 0, early.input, rest.input)
+  proof mix.layer_in_parts(sound, start, early.input, rest.input)
+}
+
+// A layer that's ended just before the start of any repeat has all the notes up to it, and no more.
+pub fn layer_runs_on_to_the_start(edit looper: Looper, edit last: Block, edit rest: Block) {
+  require looper.mode == :overdubbing, 0 < last.input.size <= looper.settings.snap_window
+  proved require 0 < looper.in_phrase() and looper.in_phrase() + last.input.size == looper.phrase()
+  claim never panics except [counter.overflow]
+  claim looper.mode == :playing
+  claim identical(looper.sound(), layered((old looper).sound(), (old looper).at(), old last.input))
+
+  looper.press() catch _ { never }
+  _ = looper.process(last.input, edit last.output)
+  _ = looper.process(rest.input, edit rest.output)
 }
 
 // However far back a new layer's press reaches, it doesn't add the last layer's notes again.

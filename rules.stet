@@ -9,6 +9,12 @@ internal spec fn Looper.sound(self) -> [F32] { @tape.sound }
 // Where in the loop the next sample goes.
 internal spec fn Looper.at(self) -> Int { @tape.at() }
 
+// The length of the first take, which a doubled loop repeats.
+internal spec fn Looper.phrase(self) -> Int { @tape.phrase }
+
+// How far the position is past the start of its repeat.
+internal spec fn Looper.in_phrase(self) -> Int { wrap(@at(), @phrase()) }
+
 // What each undo would bring back, oldest first.
 internal spec fn Looper.steps(self) -> [Snapshot] { @tape.past() }
 
@@ -150,6 +156,7 @@ spec fn Looper.has_measured(
     and @was_cut_short() == before.was_cut_short()
     and @keeps_restart(before, input.size)
     and identical(@sound(), before.sound())
+    and @phrase() == before.phrase()
     and identical(@steps(), before.steps())
     and @has_copied_no_chunk(before)
     and if @mode == :empty {
@@ -187,6 +194,7 @@ spec fn Looper.has_recorded(self, before: Looper, input: [F32], output: [F32]) -
   room >= 0
     and output.size == input.size
     and identical(@sound(), before.sound() + input[..kept])
+    and @phrase() == @sound().size
     and is_silence(output[..kept])
     and @steps().size == 0
     and if kept == input.size {
@@ -209,7 +217,7 @@ spec fn Looper.plays(self, output: [F32], start: Int) -> Bool {
 // layer, and loses nothing, whichever undo steps have to go.
 spec fn Looper.has_played(self, before: Looper, input: [F32], output: [F32]) -> Bool {
   start = before.at()
-  until_start = max(before.sound().size - start, 0)
+  until_start = max(before.phrase() - before.in_phrase(), 0)
   added = match before.mode {
     :overdubbing => input.size
     :finishing => min(input.size, until_start)
@@ -218,6 +226,7 @@ spec fn Looper.has_played(self, before: Looper, input: [F32], output: [F32]) -> 
 
   output.size == input.size
     and identical(@sound(), layered(before.sound(), start, input[..added]))
+    and @phrase() == before.phrase()
     and (every i in 0..added {
       identical(output[i], heard(before.sound(), start, input[..added], i, @round_trip))
     })
@@ -252,6 +261,7 @@ spec fn Looper.has_closed_take(self, before: Looper, late_by: Int) -> Bool {
   @mode == :playing
     and 0 < length <= before.sound().size
     and identical(@sound(), before.sound()[..length])
+    and @phrase() == length
     and @at() == wrap(since_top, @sound().size)
     and @unrecorded() == late_by
     and @steps().size == 0
@@ -261,7 +271,7 @@ spec fn Looper.has_closed_take(self, before: Looper, late_by: Int) -> Bool {
 // reaches, where it was played, except for what's in the loop already or came before a restart.
 spec fn Looper.has_begun_layer(self, before: Looper, late_by: Int) -> Bool {
   length = before.sound().size
-  since_start = wrap(before.at() - late_by, length)
+  since_start = wrap(before.at() - late_by, before.phrase())
   reach = late_by + if since_start <= @settings.snap_window { since_start } else { 0 }
   ago = min(min(reach, before.unrecorded()), before.restarted_ago() else reach)
   notes = newest(@recent_input(), ago)
@@ -269,6 +279,7 @@ spec fn Looper.has_begun_layer(self, before: Looper, late_by: Int) -> Bool {
   @mode == :overdubbing
     and notes.size == ago
     and identical(@sound(), layered(before.sound(), wrap(before.at() - ago, length), notes))
+    and @phrase() == before.phrase()
     and @at() == before.at()
     and @unrecorded() == (if ago == 0 { before.unrecorded() } else { 0 })
     and @tape.keeps_what_fits(before.steps_with([before.tape.snapshot()]))
@@ -279,23 +290,27 @@ spec fn Looper.steps_with(self, newer: [Snapshot]) -> [Snapshot] {
   newest(@steps() + newer, @settings.max_undo_steps)
 }
 
-// Nothing is taken out of the layer, which runs on if the loop's start is near.
+// Nothing is taken out of the layer, which runs on if a repeat's start is near.
 spec fn Looper.has_ended_layer(self, before: Looper, late_by: Int) -> Bool {
   identical(@tape, before.tape)
-    and @mode == if before.is_near_start(late_by) { :finishing } else { :playing }
+    and @mode == if before.is_near_start(late_by, before.phrase()) { :finishing } else { :playing }
 }
 
-// The loop's start is still to come, and within the snap window of where the foot came down.
-spec fn Looper.is_near_start(self, late_by: Int) -> Bool {
-  foot = @at() - late_by
-  @at() != 0 and @sound().size <= foot + @settings.snap_window
+// With a start every `period` samples, one is still to come, and within the snap window of where
+// the foot came down.
+spec fn Looper.is_near_start(self, late_by: Int, period: Int) -> Bool {
+  foot = wrap(@at(), period) - late_by
+  wrap(@at(), period) != 0 and period <= foot + @settings.snap_window
 }
 
 // The loop repeats itself, and the doubling is an undo step. So is the rest of a layer.
 spec fn Looper.has_doubled(self, before: Looper) -> Bool {
   rest_of_layer = if before.mode == :playing { [] } else { [@tape.snapshot()] }
+  length = before.sound().size
+
   identical(@sound(), before.sound() + before.sound())
-    and @at() == before.at() + (if before.is_near_start(0) { before.sound().size } else { 0 })
+    and @phrase() == before.phrase()
+    and @at() == before.at() + (if before.is_near_start(0, length) { length } else { 0 })
     and @mode == before.mode
     and @unrecorded() == before.unrecorded()
     and identical(@steps(), before.steps_with([before.tape.snapshot()] + rest_of_layer))
@@ -306,6 +321,7 @@ spec fn Looper.has_doubled(self, before: Looper) -> Bool {
 spec fn Looper.has_undone(self, before: Looper) -> Bool {
   step = before.steps().last() else return false
   identical(@sound(), step.sound)
+    and @phrase() == before.phrase()
     and identical(@steps() + [step], before.steps())
     and @at() == wrap(before.at(), @sound().size)
     and @unrecorded() == before.tape.since(step)
@@ -320,6 +336,7 @@ spec fn Looper.has_restarted(self, before: Looper) -> Bool {
     and @restarted_ago() == 0
     and @restart_lead() == @round_trip
     and identical(@sound(), before.sound())
+    and @phrase() == before.phrase()
     and identical(@steps(), before.steps())
     and @unrecorded() == before.unrecorded()
     and @was_cut_short() == before.was_cut_short()

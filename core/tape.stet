@@ -37,7 +37,7 @@ pub type Tape {
   // change it in place. They outlast the layer's undo step if that's dropped.
   layer: Marks = Marks {},
   // The length of the first take.
-  phrase: Size = 0,
+  pub readonly phrase: Size = 0,
   // How many times the loop goes around the chain.
   pub readonly laps: Size = 1,
   head: Head = Head {},
@@ -373,6 +373,7 @@ pub fn Tape.begin_layer(edit self, samples_ago: Size = 0) {
   claim links_followed() <= samples_ago
   claim @is_layering() and @has_same_memory(old self) and @has_saved(old self)
   claim identical(@snapshot(), old @snapshot()) and @is_ahead_by(old self, -samples_ago)
+  claim @phrase == old @phrase
 
   @push_step()
   @move_back(samples_ago)
@@ -599,7 +600,7 @@ pub fn Tape.double(edit self, to_second_half: Bool) {
   proved require @is_looping()
   claim never panics
   claim @is_looping() and @has_same_memory(old self) and @has_saved(old self)
-  claim identical(@sound, old @sound + old @sound)
+  claim identical(@sound, old @sound + old @sound) and @phrase == old @phrase
   claim @at() == old @at() + if to_second_half { old @sound.size } else { 0 }
   claim @time == old @time and @recorded_until == old @recorded_until
 
@@ -643,7 +644,7 @@ pub fn Tape.undo(edit self) {
   claim never panics
   claim links_followed() <= 2
   claim @is_looping() and @has_same_memory(old self) and @time == old @time
-  claim identical(@past() + [@snapshot()], old @past())
+  claim identical(@past() + [@snapshot()], old @past()) and @phrase == old @phrase
   claim @at() == wrap(old @at(), @sound.size)
 
   spec before = @version()

@@ -219,6 +219,7 @@ pub spec fn Tape.has_layered(self, before: Tape, input: [F32]) -> Bool {
     and @has_same_memory(before)
     and @has_only_made_room(before)
     and identical(@sound, layered(before.sound, before.at(), input))
+    and @phrase == before.phrase
     and @is_ahead_by(before, input.size)
     and (if input.size == 0 { identical(self, before) } else { @recorded_until == @time })
     and (@chunk_pool.now == before.chunk_pool.now or any sample in input { sample != 0.0 })

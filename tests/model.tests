@@ -78,7 +78,7 @@ pub fn Model.process(edit self, input: [F32]) -> (List<F32>, Outcome) {
     output.push(@now.sound[@place(@round_trip)])
     if @mode != :playing { @add(@input.size - 1, @position) }
     @position = (@position + 1) % @now.sound.size
-    if @mode == :finishing and @position == 0 { @mode = :playing }
+    if @mode == :finishing and @is_start(0) { @mode = :playing }
   }
 
   (output, outcome)
@@ -105,9 +105,8 @@ pub fn Model.press(edit self, late_by: Int) -> Refusal? {
     }
     :playing | :finishing => {
       reach = late_by + @settings.snap_window + 1
-      start = List
-        .filled_by(reach, ago => ago)
-        .first_where(ago => { ago >= late_by and @place(-ago) == 0 })
+      start =
+        List.filled_by(reach, ago => ago).first_where(ago => { ago >= late_by and @is_start(-ago) })
 
       @begin_layer()
       @mode = :overdubbing
@@ -115,10 +114,10 @@ pub fn Model.press(edit self, late_by: Int) -> Refusal? {
       while ago < (start else late_by) and @can_add(@input.size - ago - 1) { ago += 1 }
       for back in reverse 1..=ago { @add(@input.size - back, @place(-back)) }
     }
-    :overdubbing => @mode = if @starts_within(@settings.snap_window - late_by) {
-      :finishing
-    } else {
-      :playing
+    :overdubbing => {
+      var wait = 0
+      while not @is_start(wait) { wait += 1 }
+      @mode = if 0 < wait <= @settings.snap_window - late_by { :finishing } else { :playing }
     }
   }
 
@@ -212,7 +211,7 @@ fn Model.begin_layer(edit self) {
 // Adds one sample of the input to the loop. There's memory for four links to a chunk, and one spare
 // chunk.
 fn Model.add(edit self, moment: Int, place: Int) {
-  phrase = @now.sound.size >> @now.doublings
+  phrase = @phrase()
   links = phrase.ceil_div(@settings.chunk_size)
   link = place % phrase / @settings.chunk_size
   chunk = place / phrase * links + link
@@ -240,6 +239,8 @@ fn Model.add(edit self, moment: Int, place: Int) {
 fn Model.can_add(self, moment: Int) -> Bool { moment >= @restarted_at and not @has(moment) }
 fn Model.has(self, moment: Int) -> Bool { moment < @now.has_input.size and @now.has_input[moment] }
 fn Model.place(self, from_now: Int) -> Int { (@position + from_now).floor_mod(@now.sound.size) }
+fn Model.phrase(self) -> Int { @now.sound.size >> @now.doublings }
+fn Model.is_start(self, from_now: Int) -> Bool { @place(from_now) % @phrase() == 0 }
 fn Model.memory_chunks(self) -> Int { @settings.memory.ceil_div(@settings.chunk_size) }
 
 fn Model.starts_within(self, samples: Int) -> Bool {
