@@ -33,16 +33,17 @@
 - The first take isn't an undo step. `clear` removes it, and can't be undone. There's no redo.
 - Every layer is an undo step, even a silent one, so that undo never takes the layer before by surprise.
 - Undo during a layer removes that layer and stops recording.
-- A snap only ever makes a layer longer. If a layer is begun just before the loop's start, or ended just
-  after it, those notes stay in it as a pickup or a tail.
+- A snap only ever makes a layer longer. If a layer is begun just before a repeat's start, or ended just
+  after it, those notes stay in it as a pickup or a tail. If the window holds several starts, a layer
+  reaches back to the latest, or runs on to the first.
 - A doubling is refused if the doubled loop would be longer than the memory. Each lap takes whole chunks,
   so one that fits only to the sample is refused too, such as 30 s in 60 s at 48 kHz.
 - Doubling during a layer makes the rest of it a new layer, so it takes three undos to get back.
-- A doubling within the snap window before the loop's start makes the next pass the first half.
+- A doubling within the snap window before the whole loop's start makes the next pass the first half.
   Otherwise the pass that's playing is the first half.
 - A doubling never waits for the loop's start. So if it comes just before, a layer's last notes before the
   start are only in the second half, as an undo step of their own.
-- A press while a layer is running on to the loop's start begins a new layer at once.
+- A press while a layer is running on to a start begins a new layer at once.
 - A late press that closes the first take leaves out what was played after the foot came down. A second
   press with the same `late_by` puts that in a layer.
 - A late press that ends a layer removes nothing, so up to `max_late` of whatever follows the foot stays in

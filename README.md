@@ -53,7 +53,7 @@ they can't be done, and then change nothing.
 |-|-|-|
 | `memory` | as given | The longest loop, once it's rounded up to whole chunks. What the loop doesn't use holds undo steps, so allow twice the loop to undo a whole pass. Each repeat of a doubled phrase counts as whole chunks. |
 | `max_late` | 250 ms | The largest `late_by`. |
-| `snap_window` | 100 ms | A layer that's begun this soon after the loop's start reaches back to it, and one that's ended this soon before the start runs on to it. |
+| `snap_window` | 100 ms | A layer that's begun this soon after a start reaches back to it, and one that's ended this soon before a start runs on to it. In a doubled loop, every repeat of the first take has a start. |
 | `chunk_size` | 1,024 | How many samples are copied at a time. |
 | `max_undo_steps` | 64 | One more pushes out the oldest. |
 | `max_doublings` | 4 | How often a loop can be doubled. |
@@ -148,9 +148,9 @@ NaNs count as one.
 - **Undo is exact.** It brings back the same loop as before the newest layer or doubling, and plays on
   from the same place. It's refused only when no step is left, or during a measurement.
 - **Each note of a layer is in the loop once, in its place,** however quiet it is. A late press adds the
-  input since the foot came down, or since the loop's start if it snaps, but never reaches back past
+  input since the foot came down, or since a repeat's start if it snaps, but never reaches back past
   input that's already in the loop, or past a `restart`.
-- **A layer that's ended just before the start runs on to it,** and no further. If the press only arrives
+- **A layer that's ended just before a repeat's start runs on to it,** and no further. If the press only arrives
   after the start, the layer stops then. That last part holds only for a loop that's longer than
   `snap_window`. On a shorter one, the layer can run on for another pass (see REVIEWS.md).
 - **A note that's played in time lands on the sample that was heard,** if the round trip is right, and the

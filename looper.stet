@@ -29,7 +29,7 @@ pub data Settings {
   memory: Size,
   // The most that a press can be late by.
   max_late: Size,
-  // How near the loop's start a press has to be to snap to it.
+  // How near a press has to be to the start of a repeat of the first take, to snap to it.
   snap_window: Size,
   chunk_size: Size = 1024,
   max_undo_steps: Size = 64,
@@ -68,7 +68,7 @@ pub type Mode =
   | recording  // the first take, whose length becomes the loop's
   | playing
   | overdubbing  // playing, and recording a layer
-  | finishing    // overdubbing until the loop's start, which the layer's end has snapped to
+  | finishing    // overdubbing until a repeat's start, which the layer's end has snapped to
 
 // Why a call changed nothing.
 pub type Refusal =
@@ -174,7 +174,7 @@ fn Looper.measure(edit self, input: [F32], edit output: [F32]) -> Outcome {
   size = min(input.size, running.left())
   running.process(input[..size], edit output[..size])
   @recent.add_silence(size)
-  proof span.wraps_in_stages(@at() + size, input.size - size, @sound().size)
+  proof span.wraps_in_stages(@tape.at() + size, input.size - size, @tape.sound.size)
   if @mode == :playing { @tape.skip(size) }
   if running.left() > 0 { return :ok }
 
@@ -235,7 +235,7 @@ fn Looper.finish_layer(edit self, input: [F32], edit output: [F32]) {
   claim links_followed() <= 3 * input.size + 2 * links_for_lead(@round_trip, input.size)
   claim @has_played(old self, input, output) and @keeps_restart(old self, input.size)
 
-  until_start = @length() - @position()
+  until_start = @tape.phrase - @tape.in_phrase()
   size = min(input.size, until_start)
   @tape.overdub_ahead(@round_trip, input[..size], edit output[..size])
   proof span.wraps_in_stages(old @at() + size, input.size - size, @tape.sound.size)
@@ -253,8 +253,9 @@ fn Looper.finish_layer(edit self, input: [F32], edit output: [F32]) {
 // since. A layer that's ended late keeps all that it has recorded, and none begins further back
 // than the last `restart`.
 //
-// A layer that's begun just after the loop's start reaches back to it, and one that's ended just
-// before the start runs on to it. Notes between the press and the start are kept in every case.
+// Every repeat of the first take has a start. A layer that's begun just after one reaches back to
+// it, and a layer that's ended just before one runs on to it. Notes between the press and the start
+// are kept in every case.
 pub fn Looper.press(edit self, late_by: Size = 0) fails Refusal {
   claim terminates
   claim never allocates
@@ -288,7 +289,7 @@ pub fn Looper.press(edit self, late_by: Size = 0) fails Refusal {
     :recording => @close_take(late_by)
     :playing if @is_cut_short and late_by >= @tape.unrecorded() => @close_cut_take(late_by)
     :playing | :finishing => @begin_layer(late_by)
-    :overdubbing => @mode = if @is_ahead_of_start(late_by) { :finishing } else { :playing }
+    :overdubbing => @end_layer(late_by)
   }
 }
 
@@ -339,7 +340,8 @@ fn Looper.begin_layer(edit self, late_by: Size) {
   claim links_followed() <= 4 * (late_by + @settings.snap_window)
   claim @has_begun_layer(old self, late_by) and @keeps_restart(old self, 0)
 
-  reach = snap.reach_back(@position(), @length(), late_by, @settings.snap_window)
+  reach = snap.reach_back(@tape.in_phrase(), @tape.phrase, late_by, @settings.snap_window)
+  proof span.wraps_in_stages(@at(), -late_by, @phrase())
 
   // Input that's already in the loop mustn't be added again, and input from before a restart was
   // played somewhere else in it.
@@ -351,7 +353,10 @@ fn Looper.begin_layer(edit self, late_by: Size) {
   spec halfway = @tape
   @tape.catch_up(newer)
   proof tape.layers_on(begun, halfway, @tape, older, newer)
-  proof span.wraps_in_stages(old @tape.at() - samples_ago, samples_ago, @tape.sound.size)
+  prove @tape.at() == old @tape.at() by {
+    span.wraps_in_stages(old @tape.at() - samples_ago, samples_ago, @tape.sound.size)
+  }
+
   @mode = :overdubbing
   @is_cut_short = false
 }
@@ -359,11 +364,19 @@ fn Looper.begin_layer(edit self, late_by: Size) {
 // How many samples have come in since the loop was last started again, or else since the take.
 fn Looper.since_restart(self) -> Int { @tape.time - (@last_restart?.time else 0) }
 
-fn Looper.is_ahead_of_start(self, late_by: Size) -> Bool {
-  proved require @has_loop()
-  claim result == @is_near_start(late_by, @sound().size)
+fn Looper.end_layer(edit self, late_by: Size) {
+  proved require @mode == :overdubbing
+  claim @has_ended_layer(old self, late_by)
 
-  snap.is_ahead_of_start(@position(), @length(), late_by, @settings.snap_window)
+  runs_on = snap.is_ahead_of_start(@tape.in_phrase(), @tape.phrase, late_by, @settings.snap_window)
+  @mode = if runs_on { :finishing } else { :playing }
+}
+
+fn Looper.is_about_to_end(self) -> Bool {
+  proved require @has_loop()
+  claim result == @is_near_start(0, @sound().size)
+
+  snap.is_ahead_of_start(@position(), @length(), 0, @settings.snap_window)
 }
 
 // Makes the loop twice as long by repeating it, so that later layers can differ between its halves.
@@ -390,7 +403,7 @@ pub fn Looper.double(edit self) fails Refusal {
   if @mode is :empty | :recording { fail :no_loop }
   if 2 * @tape.laps > 1 << @settings.max_doublings { fail :too_many_doublings }
   if not @tape.has_room_to_double() { fail :too_long }
-  @tape.double(to_second_half: @is_ahead_of_start(0))
+  @tape.double(to_second_half: @is_about_to_end())
   if @mode is not :playing { @tape.begin_layer() }
 }
 

@@ -5,7 +5,7 @@ import ./core/counter
 import ./core/mix { layered, mixed }
 import ./core/span { wrap }
 import ./core/tape { newest }
-import ./looper { Looper, Refusal }
+import ./looper { Looper, Refusal, repeats_evenly }
 
 // Undo gives back the loop from before a layer, bit for bit, however late the press was and
 // whatever was played. It can only be refused, during a measurement or if memory was too short to
@@ -62,7 +62,7 @@ pub fn late_press_closes_the_take(edit looper: Looper, edit first: Block, edit s
 pub fn late_press_loses_no_notes(edit looper: Looper, edit early: Block, edit rest: Block) {
   require looper.mode == :playing, not looper.is_measuring()
   require early.input.size <= looper.settings.max_late
-  require looper.position() == 0 or looper.position() > looper.settings.snap_window
+  proved require looper.in_phrase() == 0 or looper.in_phrase() > looper.settings.snap_window
   claim never panics except [counter.overflow]
   claim identical(
     looper.sound(),
@@ -72,7 +72,11 @@ pub fn late_press_loses_no_notes(edit looper: Looper, edit early: Block, edit re
   spec sound = looper.sound()
   spec start = looper.at()
   _ = looper.process(early.input, edit early.output)
-  proof span.wraps_in_stages(start + early.input.size, -early.input.size, sound.size)
+  prove wrap(looper.at() - early.input.size, sound.size) == start by {
+    span.wraps_in_stages(start + early.input.size, -early.input.size, sound.size)
+  }
+
+  proof repeats_evenly(looper, looper.at() - early.input.size)
   looper.press(late_by: early.input.size) catch _ { never }
   prove identical(looper.sound(), layered(sound, start, early.input)) by {
     prove identical(newest(looper.recent_input(), early.input.size), early.input)
@@ -95,8 +99,21 @@ pub fn snap_loses_no_notes(edit looper: Looper, edit early: Block, edit rest: Bl
 
   spec sound = looper.sound()
   spec start = looper.at()
+  proof {
+    repeats_evenly(looper, start + early.input.size)
+    span.wraps_in_stages(start, early.input.size, looper.phrase())
+  }
+
   _ = looper.process(early.input, edit early.output)
+  prove looper.in_phrase() == early.input.size
+  prove wrap(looper.at() - early.input.size, sound.size) == start by {
+    span.wraps_in_stages(start + early.input.size, -early.input.size, sound.size)
+  }
+
+  prove identical(newest(looper.recent_input(), early.input.size), early.input)
   looper.press() catch _ { never }
+  prove identical(looper.sound(), layered(sound, start, early.input))
+  prove looper.mode == :overdubbing and looper.at() == wrap(start + early.input.size, sound.size)
   _ = looper.process(rest.input, edit rest.output)
   proof mix.layer_in_parts(sound, start, early.input, rest.input)
 }

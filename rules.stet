@@ -7,7 +7,11 @@ part of looper
 internal spec fn Looper.sound(self) -> [F32] { @tape.sound }
 
 // Where in the loop the next sample goes.
-internal spec fn Looper.at(self) -> Int { @tape.at() }
+internal spec fn Looper.at(self) -> Int {
+  claim if @has_loop() { 0 <= result < @sound().size }
+
+  @tape.at()
+}
 
 // The length of the first take, which a doubled loop repeats.
 internal spec fn Looper.phrase(self) -> Int { @tape.phrase }
@@ -341,4 +345,12 @@ spec fn Looper.has_restarted(self, before: Looper) -> Bool {
     and @unrecorded() == before.unrecorded()
     and @was_cut_short() == before.was_cut_short()
     and @has_copied_no_chunk(before)
+}
+
+// The loop is a whole number of repeats, so going around it leaves a place in the phrase as it was.
+internal proof fn repeats_evenly(looper: Looper, count: Int) {
+  require looper.has_loop()
+  claim wrap(wrap(count, looper.sound().size), looper.phrase()) == wrap(count, looper.phrase())
+
+  span.wraps_within_a_lap(count, looper.phrase(), looper.tape.laps)
 }

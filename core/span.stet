@@ -50,7 +50,7 @@ proof fn drops_turns(count: Int, turns: Int, size: Int) {
   wraps_to_place(count.floor_div(size) + turns, wrap(count, size), size)
 }
 
-proof fn wraps_to_place(turns: Int, place: Int, size: Int) {
+pub proof fn wraps_to_place(turns: Int, place: Int, size: Int) {
   require 0 <= place < size
   claim wrap(turns * size + place, size) == place
 }
@@ -81,4 +81,12 @@ pub proof fn wraps_ahead(count: Int, lead: Int, more: Int, size: Int) {
 pub proof fn wraps_by_laps(lap: Int, in_lap: Int, lap_size: Int, laps: Int) {
   require lap >= 0, 0 <= in_lap < lap_size, laps >= 1
   claim wrap(lap * lap_size + in_lap, lap_size * laps) == lap % laps * lap_size + in_lap
+}
+
+pub proof fn wraps_within_a_lap(count: Int, lap_size: Int, laps: Int) {
+  require lap_size >= 1, laps >= 1
+  claim wrap(wrap(count, lap_size * laps), lap_size) == wrap(count, lap_size)
+
+  size = lap_size * laps
+  drops_turns(wrap(count, size), count.floor_div(size) * laps, lap_size)
 }

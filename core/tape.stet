@@ -105,6 +105,16 @@ pub fn Tape.position(self) -> Size {
   @position_of(@head)
 }
 
+// How far the head is past the start of its lap.
+pub fn Tape.in_phrase(self) -> Size {
+  proved require @is_looping()
+  claim never panics
+  claim result == wrap(@at(), @phrase) and result < @phrase
+
+  proof span.wraps_to_place(@head.lap, @head.in_phrase, @phrase)
+  @head.in_phrase
+}
+
 pub fn Tape.max_length(self) -> Size { (@chunk_pool.size - 1) * @chunk_size }
 pub fn Tape.undo_steps(self) -> Size { @history.size }
 
