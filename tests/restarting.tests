@@ -168,3 +168,49 @@ test "a late press still closes a take that was cut short, and the loop plays on
   expect looper.mode == :playing and contents(looper) == count_to(5)
   expect hear_silence(edit looper, 6 - heard, block) == [1, 2, 3, 4, 5, 1][heard..]
 }
+
+test "notes that are on their way at starting again aren't in a layer, on time or late" {
+  (late_by, block) = (each(0..=4), each(1..=4))
+  notes = [10, 20, 30, 40]
+  var looper = ahead_by(2, phrase, block, with_round_trip)
+  expect hear_silence(edit looper, 2, block) == [3, 4]
+  looper.restart()
+  early = hear(edit looper, notes[..late_by], block)
+  looper.press(late_by)
+  expect early + hear(edit looper, notes[late_by..], block) == [1, 2, 3, 4]
+  expect contents(looper) == [31, 42, 3, 4, 5, 6] and looper.used_chunks() == 4
+}
+
+test "notes are on their way for the round trip at the moment of starting again" {
+  (later, block) = (each(0..=3), each(1..=3))
+  var looper = ahead_by(2, phrase, block, with_round_trip)
+  looper.restart()
+  looper.set_round_trip(later)
+  looper.press()
+  _ = hear(edit looper, [10, 20, 30], block)
+  expect contents(looper) == [31, 2, 3, 4, 5, 6]
+}
+
+test "starting again once more counts that round trip afresh" {
+  (second, block) = (each(0..=3), each(1..=4))
+  var looper = ahead_by(3, phrase, block, with_round_trip)
+  looper.restart()
+  _ = hear(edit looper, [90], block)
+  looper.set_round_trip(second)
+  looper.restart()
+  looper.press()
+  _ = hear(edit looper, List.filled(second, 90) + [10], block)
+  expect contents(looper) == [11, 2, 3, 4, 5, 6]
+}
+
+test "clearing ends that round trip, though what came in before it stays silent" {
+  (late_by, block) = (each(0, 1), each(1..=2))
+  var looper = ahead_by(2, phrase, block, with_round_trip)
+  looper.restart()
+  _ = hear(edit looper, [10], block)
+  looper.clear()
+  looper.press(late_by)
+  _ = hear(edit looper, [7, 8], block)
+  looper.press()
+  expect contents(looper) == List.filled(late_by, 0) + [7, 8]
+}
