@@ -11,7 +11,7 @@ part rules
 import ./core/chain { links_followed }
 import ./core/counter
 import ./core/measurement { Measurement, has_no_echo, is_loudest }
-import ./core/mix { heard, layered, silence }
+import ./core/mix { heard, layered, muted, silence }
 import ./core/recent { Recent }
 import ./core/snap
 import ./core/span { wrap }

@@ -2,7 +2,7 @@
 // any state that a looper can be in, and their claims don't use the rules in rules.stet.
 
 import ./core/counter
-import ./core/mix { layered, mixed }
+import ./core/mix { layered, mixed, muted }
 import ./core/span { wrap }
 import ./core/tape { newest }
 import ./looper { Looper, Refusal, repeats_evenly }
@@ -63,11 +63,9 @@ pub fn late_press_loses_no_notes(edit looper: Looper, edit early: Block, edit re
   require looper.mode == :playing, not looper.is_measuring()
   require early.input.size <= looper.settings.max_late
   proved require looper.in_phrase() == 0 or looper.in_phrase() > looper.settings.snap_window
+  spec notes = muted(old early.input + old rest.input, (old looper).on_its_way())
   claim never panics except [counter.overflow]
-  claim identical(
-    looper.sound(),
-    layered((old looper).sound(), (old looper).at(), old early.input + old rest.input),
-  )
+  claim identical(looper.sound(), layered((old looper).sound(), (old looper).at(), notes))
 
   spec sound = looper.sound()
   spec start = looper.at()
@@ -91,11 +89,9 @@ pub fn snap_loses_no_notes(edit looper: Looper, edit early: Block, edit rest: Bl
   require looper.mode == :playing, not looper.is_measuring()
   require early.input.size <= looper.settings.snap_window
   proved require looper.in_phrase() == 0 and early.input.size < looper.phrase()
+  spec notes = muted(old early.input + old rest.input, (old looper).on_its_way())
   claim never panics except [counter.overflow]
-  claim identical(
-    looper.sound(),
-    layered((old looper).sound(), (old looper).at(), old early.input + old rest.input),
-  )
+  claim identical(looper.sound(), layered((old looper).sound(), (old looper).at(), notes))
 
   spec sound = looper.sound()
   spec start = looper.at()
@@ -124,7 +120,8 @@ pub fn layer_runs_on_to_the_start(edit looper: Looper, edit last: Block, edit re
   proved require 0 < looper.in_phrase() and looper.in_phrase() + last.input.size == looper.phrase()
   claim never panics except [counter.overflow]
   claim looper.mode == :playing
-  claim identical(looper.sound(), layered((old looper).sound(), (old looper).at(), old last.input))
+  spec notes = muted(old last.input, (old looper).on_its_way())
+  claim identical(looper.sound(), layered((old looper).sound(), (old looper).at(), notes))
 
   looper.press() catch _ { never }
   _ = looper.process(last.input, edit last.output)
@@ -134,7 +131,8 @@ pub fn layer_runs_on_to_the_start(edit looper: Looper, edit last: Block, edit re
 // However far back a new layer's press reaches, it doesn't add the last layer's notes again.
 pub fn no_note_is_added_twice(edit looper: Looper, edit notes: Block, late_by: Size) fails Refusal {
   require looper.mode == :overdubbing, notes.input.size > 0
-  claim identical(looper.sound(), layered((old looper).sound(), (old looper).at(), old notes.input))
+  spec played = muted(old notes.input, (old looper).on_its_way())
+  claim identical(looper.sound(), layered((old looper).sound(), (old looper).at(), played))
 
   _ = looper.process(notes.input, edit notes.output)
   looper.press()
@@ -155,7 +153,7 @@ pub fn no_sound_is_lost(edit looper: Looper, edit block: Block) {
   }
 
   _ = looper.process(block.input, edit block.output)
-  proof every_change_was_played(before, start, block.input)
+  proof every_change_was_played(before, start, muted(block.input, (old looper).on_its_way()))
 }
 
 proof fn every_change_was_played(sound: [F32], start: Int, input: [F32]) {
@@ -177,6 +175,7 @@ pub fn notes_land_on_what_was_heard(
   require looper.mode == :overdubbing, listening.input.all(sample => sample == 0.0)
   require answer.input.size <= looper.round_trip <= listening.input.size
   require answer.input.size <= looper.length()
+  proved require looper.on_its_way() <= listening.input.size
   spec first_answered = (old listening).input.size - (old looper).round_trip
   spec landing = (old looper).at() + (old listening).input.size
   claim every i in 0..answer.input.size {
@@ -302,15 +301,14 @@ spec fn plays_from(sound: [F32], start: Int, output: [F32]) -> Bool {
 }
 
 // A press that reaches back past starting again adds all that was played since, and nothing from
-// before, which would be in the wrong place.
+// before, which would be in the wrong place. That goes for the notes that were still on their way.
 pub fn no_note_crosses_a_restart(edit looper: Looper, edit since: Block, late_by: Size)
     fails Refusal {
   require late_by >= since.input.size
   proved require not looper.was_cut_short()
   spec sound = (old looper).sound()
-  claim if succeeds {
-    identical(looper.sound(), layered(sound, wrap(-looper.round_trip, sound.size), since.input))
-  }
+  spec played_since = newest(old since.input, old since.input.size - old looper.round_trip)
+  claim if succeeds { identical(looper.sound(), layered(sound, 0, played_since)) }
 
   looper.restart()
   spec start = looper.at()
@@ -318,6 +316,17 @@ pub fn no_note_crosses_a_restart(edit looper: Looper, edit since: Block, late_by
   proof span.wraps_in_stages(start + since.input.size, -since.input.size, sound.size)
   looper.press(late_by)
   prove identical(newest(looper.recent_input(), since.input.size), since.input)
+}
+
+// Nor does a layer that's begun at once have those notes. What was played since lands from the top.
+pub fn no_fluffed_note_is_layered(edit looper: Looper, edit since: Block) fails Refusal {
+  spec sound = (old looper).sound()
+  spec played_since = newest(old since.input, old since.input.size - old looper.round_trip)
+  claim if succeeds { identical(looper.sound(), layered(sound, 0, played_since)) }
+
+  looper.restart()
+  looper.press()
+  _ = looper.process(since.input, edit since.output)
 }
 
 // The calls for a display can be made at any time.

@@ -36,6 +36,11 @@ internal spec fn Looper.restarted_ago(self) -> Int? {
 // The round trip when the loop was last started again, or 0 if it hasn't been.
 spec fn Looper.restart_lead(self) -> Int { @last_restart?.round_trip else 0 }
 
+// How much of the input to come was played before that restart, and so counts as silence.
+internal spec fn Looper.on_its_way(self) -> Int {
+  max(@restart_lead() - (@restarted_ago() else 0), 0)
+}
+
 // The last restart is the same one, and is this many samples further in the past.
 spec fn Looper.keeps_restart(self, before: Looper, elapsed: Int) -> Bool {
   @restarted_ago() == before.restarted_ago().map(ago => ago + elapsed)
@@ -125,10 +130,12 @@ spec fn Looper.has_run(
   outcome: Outcome,
 ) -> Bool {
   is_cut_now = before.mode == :recording and @mode != :recording
-  identical(@recent_input(), newest(before.recent_input() + input, @recent_input().size))
+  usable = muted(input, before.on_its_way())
+
+  identical(@recent_input(), newest(before.recent_input() + usable, @recent_input().size))
     and (if before.mode == :empty { @mode == :empty and is_silence(output) })
     and (if before.mode == :recording { @has_recorded(before, input, output) })
-    and (if before.has_loop() { @has_played(before, input, output) })
+    and (if before.has_loop() { @has_played(before, usable, output) })
     and outcome == (if is_cut_now { :take_cut_short } else { :ok })
     and @was_cut_short() == (before.was_cut_short() or is_cut_now)
     and @keeps_round_trip(before)

@@ -35,6 +35,14 @@ pub spec fn silence(size: Int) -> [F32] {
   range_list(0, size).map(_ => F32(0))
 }
 
+// The input with silence in place of its first samples.
+pub spec fn muted(input: [F32], count: Int) -> [F32] {
+  claim result.size == input.size
+
+  size = count.clamp(0, input.size)
+  silence(size) + input[size..]
+}
+
 pub fn is_silent(samples: [F32]) -> Bool {
   claim result == every sample in samples { sample == 0.0 }
 

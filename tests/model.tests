@@ -68,7 +68,8 @@ pub fn Model.process(edit self, input: [F32]) -> (List<F32>, Outcome) {
       outcome = :take_cut_short
     }
 
-    @input.push(sample)
+    // Until the input comes to the top, it's what was played before starting again.
+    @input.push(if @top_at is some(top) and @input.size < top { 0.0 } else { sample })
     if @mode == :recording { @now.sound.push(sample) }
     if @mode is :empty | :recording {
       output.push(0.0)
