@@ -1,33 +1,28 @@
 # Notes
 
 ## Open questions
-1. **Where should a note go that's still on its way when the loop is started again?** For one round trip
-   afterwards, the input still answers what was heard before. If a layer is begun that soon, rule 6 would
-   put those notes at the old place, but the ticket puts the position a round trip before the start, and
-   leaving them out would break rule 2. For now they land at the position, as a pickup to the top. So rule
-   6 doesn't hold for that one round trip, as after a change of the round trip.
-2. **Should a late press recover notes from before the loop was started again?** For now it doesn't.
-   Counted back from the new position, they'd land where they weren't played, against rules 2 and 6, and
-   starting again ends a layer anyway. They could go at the old place as a layer of their own, but one
-   press would then make two undo steps.
+None.
 
 ## What must always hold
 1. Undo gives me back the loop that I had before, sample for sample.
 2. Every note that I play into a layer is in the loop once, at the place where I played it, even if my
-   foot was late or the press snapped. What I play during a measurement is in no layer (rule 7).
+   foot was late or the press snapped. What I play during a measurement is in no layer (rule 7). Nor are
+   notes that are on their way when I start again, and a press doesn't reach back past starting again.
 3. When memory runs short I lose undo steps, oldest first, and never any sound of the loop.
 4. A layer copies only the chunks that it changes, and doubling copies none.
 5. The audio never waits for the looper: nothing is allocated or freed after it's made, and the
    settings bound the work of each block and press. It may grow with the round trip, but never with the
    loop.
 6. A note that I play in time with what I hear lands on the sample that I was hearing, in every layer,
-   whatever the size of the blocks.
+   whatever the size of the blocks. Only three things can move it while it's on its way: changing the round
+   trip, a late press that closes a take that was cut short, and a doubling's choice of half.
 7. Setting or measuring the round trip never changes the loop or its undo steps, and nothing that came in
    while measuring ever gets into a loop.
 8. When I start again, the next thing that I hear is the loop from its very first sample, whatever the
    round trip and the size of the blocks.
 9. Starting again never changes a sample of the loop, or costs me an undo step.
 10. A program that uses the looper can be released.
+11. Nothing that I played before starting again lands at the new place.
 
 ## Other rules
 - The first take isn't an undo step. `clear` removes it, and can't be undone. There's no redo.
@@ -85,4 +80,9 @@
 - Starting again puts the position a round trip before the start of the whole loop, even a doubled one,
   going round as often as needed. A layer that's being recorded or running on ends there, and keeps what it
   has. It isn't an undo step, and an undo after it plays on from the new place.
+- After starting again, one round trip of input counts as silence, in a layer and for a later press that
+  reaches back to it. That's the round trip at the call, even if it's then changed. Starting again once more
+  counts afresh. Clearing ends that time, but what has come in by then stays silent.
+- Clearing forgets that the loop was started again, so a late press that begins a new take can have input
+  from before then.
 - With no loop, or during the first take, starting again is refused for the same reason as a doubling.

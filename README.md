@@ -78,8 +78,8 @@ The output jumps when the round trip changes, and a take's first repeat skips th
 `position()` is still where the next input lands.
 
 `restart()` skips none of the opening, so it puts the position a round trip before the start. For that
-long, the input still answers what was heard before. A layer that's begun so soon has those notes at the
-loop's end, as a pickup.
+long, the input is still what was played before, so it counts as silence. A layer that's begun at once has
+just what was played from the top.
 
 If you don't know it, have the student hold the microphone to the speaker, or connect a cable, and measure
 it while nothing is being recorded:
@@ -150,12 +150,15 @@ NaNs count as one.
 - **Each note of a layer is in the loop once, in its place,** however quiet it is. A late press adds the
   input since the foot came down, or since a repeat's start if it snaps, but never reaches back past
   input that's already in the loop, or past a `restart`.
+- **Nothing that was played before starting again lands at the new place.** One round trip of input after
+  a `restart` counts as silence, in a layer and for a press that reaches back to it.
 - **A layer that's ended just before a repeat's start runs on to it,** and no further. If the press only arrives
   after the start, the layer stops then. That last part holds only for a loop that's longer than
   `snap_window`. On a shorter one, the layer can run on for another pass (see REVIEWS.md).
 - **A note that's played in time lands on the sample that was heard,** if the round trip is right, and the
-  loop doesn't jump while the note is on its way. It jumps at a `restart`, and when a late press closes a
-  take that was cut short. A doubling in that time can put the note at the same place in the second half.
+  loop doesn't jump while the note is on its way. It jumps when the round trip is changed, and when a late
+  press closes a take that was cut short. A doubling in that time can put the note at the same place in the
+  second half.
 - **Starting again plays the loop from its very first sample,** whatever the round trip and the size of the
   blocks. It ends any layer, and changes no sample and no undo step. It's refused only with no loop, during
   the first take, or during a measurement.

@@ -182,6 +182,9 @@ fn Looper.measure(edit self, input: [F32], edit output: [F32]) -> Outcome {
   @measurement = none
   if echo is some(distance) { @round_trip = distance }
 
+  // A measurement outlasts any round trip, so nothing is still on its way from before a restart.
+  prove identical(muted(input[size..], @on_its_way()), input[size..])
+
   // No take is being recorded, so there's none to cut short.
   proof span.wraps_ahead(old @at() + size, @round_trip, input.size - size, @sound().size)
   _ = @run(input[size..], edit output[size..])
@@ -197,13 +200,20 @@ inline fn Looper.run(edit self, input: [F32], edit output: [F32]) -> Outcome {
   claim @recent_input().size == (old self).recent_input().size
   claim @has_run(old self, input, output, result)
 
-  @recent.add(input)
+  // Input that was played before a restart counts as silence.
+  gap = min(input.size, @until_top())
+  if gap == 0 { @recent.add(input) } else { @recent.add_muted(input, gap) }
+  prove identical(muted(input, gap), muted(input, (old self).on_its_way()))
+  prove identical(
+    @recent_input(),
+    newest((old self).recent_input() + muted(input, gap), @recent_input().size),
+  )
   match @mode {
     :empty => output.fill(0.0)
     :recording => return @record(input, edit output)
     :playing => @tape.play_ahead(@round_trip, edit output)
-    :overdubbing => @tape.overdub_ahead(@round_trip, input, edit output)
-    :finishing => @finish_layer(input, edit output)
+    :overdubbing => @tape.overdub_ahead(@round_trip, gap, input, edit output)
+    :finishing => @finish_layer(gap, input, edit output)
   }
 
   :ok
@@ -229,15 +239,16 @@ fn Looper.record(edit self, input: [F32], edit output: [F32]) -> Outcome {
   :take_cut_short
 }
 
-fn Looper.finish_layer(edit self, input: [F32], edit output: [F32]) {
-  proved require @mode == :finishing and output.size == input.size
+fn Looper.finish_layer(edit self, gap: Size, input: [F32], edit output: [F32]) {
+  proved require @mode == :finishing and output.size == input.size and gap <= input.size
   claim never panics except [counter.overflow]
   claim links_followed() <= 3 * input.size + 2 * links_for_lead(@round_trip, input.size)
-  claim @has_played(old self, input, output) and @keeps_restart(old self, input.size)
+  claim @has_played(old self, muted(input, gap), output) and @keeps_restart(old self, input.size)
 
   until_start = @tape.phrase - @tape.in_phrase()
   size = min(input.size, until_start)
-  @tape.overdub_ahead(@round_trip, input[..size], edit output[..size])
+  @tape.overdub_ahead(@round_trip, min(gap, size), input[..size], edit output[..size])
+  prove identical(muted(input[..size], min(gap, size)), muted(input, gap)[..size])
   proof span.wraps_in_stages(old @at() + size, input.size - size, @tape.sound.size)
   proof span.wraps_ahead(old @at() + size, @round_trip, input.size - size, @tape.sound.size)
   @tape.play_ahead(@round_trip, edit output[size..])
@@ -363,6 +374,14 @@ fn Looper.begin_layer(edit self, late_by: Size) {
 
 // How many samples have come in since the loop was last started again, or else since the take.
 fn Looper.since_restart(self) -> Int { @tape.time - (@last_restart?.time else 0) }
+
+// How many more will come in before the first that was played after the last restart.
+fn Looper.until_top(self) -> Size {
+  claim result == @on_its_way()
+
+  restart = @last_restart else return 0
+  max(restart.round_trip - @since_restart(), 0)
+}
 
 fn Looper.end_layer(edit self, late_by: Size) {
   proved require @mode == :overdubbing

@@ -63,7 +63,8 @@ pub fn late_press_loses_no_notes(edit looper: Looper, edit early: Block, edit re
   require looper.mode == :playing, not looper.is_measuring()
   require early.input.size <= looper.settings.max_late
   proved require looper.in_phrase() == 0 or looper.in_phrase() > looper.settings.snap_window
-  spec notes = muted(old early.input + old rest.input, (old looper).on_its_way())
+  spec gap = (old looper).on_its_way()
+  spec notes = muted(old early.input + old rest.input, gap)
   claim never panics except [counter.overflow]
   claim identical(looper.sound(), layered((old looper).sound(), (old looper).at(), notes))
 
@@ -76,12 +77,12 @@ pub fn late_press_loses_no_notes(edit looper: Looper, edit early: Block, edit re
 
   proof repeats_evenly(looper, looper.at() - early.input.size)
   looper.press(late_by: early.input.size) catch _ { never }
-  prove identical(looper.sound(), layered(sound, start, early.input)) by {
-    prove identical(newest(looper.recent_input(), early.input.size), early.input)
+  prove identical(looper.sound(), layered(sound, start, muted(early.input, gap))) by {
+    prove identical(newest(looper.recent_input(), early.input.size), muted(early.input, gap))
   }
 
   _ = looper.process(rest.input, edit rest.output)
-  proof mix.layer_in_parts(sound, start, early.input, rest.input)
+  proof mix.mute_in_parts(sound, start, early.input, rest.input, gap)
 }
 
 // A press just after the start of any repeat gives the loop that a press on that start would have.
@@ -89,7 +90,8 @@ pub fn snap_loses_no_notes(edit looper: Looper, edit early: Block, edit rest: Bl
   require looper.mode == :playing, not looper.is_measuring()
   require early.input.size <= looper.settings.snap_window
   proved require looper.in_phrase() == 0 and early.input.size < looper.phrase()
-  spec notes = muted(old early.input + old rest.input, (old looper).on_its_way())
+  spec gap = (old looper).on_its_way()
+  spec notes = muted(old early.input + old rest.input, gap)
   claim never panics except [counter.overflow]
   claim identical(looper.sound(), layered((old looper).sound(), (old looper).at(), notes))
 
@@ -106,12 +108,12 @@ pub fn snap_loses_no_notes(edit looper: Looper, edit early: Block, edit rest: Bl
     span.wraps_in_stages(start + early.input.size, -early.input.size, sound.size)
   }
 
-  prove identical(newest(looper.recent_input(), early.input.size), early.input)
+  prove identical(newest(looper.recent_input(), early.input.size), muted(early.input, gap))
   looper.press() catch _ { never }
-  prove identical(looper.sound(), layered(sound, start, early.input))
+  prove identical(looper.sound(), layered(sound, start, muted(early.input, gap)))
   prove looper.mode == :overdubbing and looper.at() == wrap(start + early.input.size, sound.size)
   _ = looper.process(rest.input, edit rest.output)
-  proof mix.layer_in_parts(sound, start, early.input, rest.input)
+  proof mix.mute_in_parts(sound, start, early.input, rest.input, gap)
 }
 
 // A layer that's ended just before the start of any repeat has all the notes up to it, and no more.
@@ -187,14 +189,16 @@ pub fn notes_land_on_what_was_heard(
 
   spec sound = looper.sound()
   spec start = looper.at()
+  spec quiet = muted(listening.input, looper.on_its_way())
   _ = looper.process(listening.input, edit listening.output)
-  proof mix.silence_adds_nothing(sound, start, listening.input)
+  proof mix.silence_adds_nothing(sound, start, quiet)
   prove every i in 0..answer.input.size {
     identical(listening.output[first_answered + i], sound[wrap(landing + i, sound.size)])
   } by {
-    mix.silence_adds_nothing(sound, start, listening.input[..first_answered + i])
+    mix.silence_adds_nothing(sound, start, quiet[..first_answered + i])
   }
 
+  prove identical(muted(answer.input, looper.on_its_way()), answer.input)
   _ = looper.process(answer.input, edit answer.output)
   prove every i in 0..answer.input.size {
     place = wrap(landing + i, sound.size)
@@ -315,7 +319,11 @@ pub fn no_note_crosses_a_restart(edit looper: Looper, edit since: Block, late_by
   _ = looper.process(since.input, edit since.output)
   proof span.wraps_in_stages(start + since.input.size, -since.input.size, sound.size)
   looper.press(late_by)
-  prove identical(newest(looper.recent_input(), since.input.size), since.input)
+  prove identical(
+    newest(looper.recent_input(), since.input.size),
+    muted(since.input, looper.round_trip),
+  )
+  proof lands_from_the_top(sound, since.input, looper.round_trip)
 }
 
 // Nor does a layer that's begun at once have those notes. What was played since lands from the top.
@@ -327,6 +335,22 @@ pub fn no_fluffed_note_is_layered(edit looper: Looper, edit since: Block) fails 
   looper.restart()
   looper.press()
   _ = looper.process(since.input, edit since.output)
+  proof lands_from_the_top(sound, since.input, looper.round_trip)
+}
+
+proof fn lands_from_the_top(sound: [F32], input: [F32], lead: Int) {
+  require lead >= 0, sound.size > 0
+  claim identical(
+    layered(sound, wrap(-lead, sound.size), muted(input, lead)),
+    layered(sound, 0, newest(input, input.size - lead)),
+  )
+
+  if lead <= input.size {
+    mix.layer_past_gap(sound, wrap(-lead, sound.size), input, lead)
+    span.wraps_in_stages(-lead, lead, sound.size)
+  } else {
+    mix.silence_adds_nothing(sound, wrap(-lead, sound.size), muted(input, lead))
+  }
 }
 
 // The calls for a display can be made at any time.

@@ -100,7 +100,7 @@ spec fn Looper.is_valid(self) -> Bool {
     })
     and (if @last_restart is some(restart) {
       @has_loop()
-        and 0 <= restart.time <= @tape.time
+        and 0 <= restart.time <= @tape.time - @measured().size
         and restart.round_trip <= @settings.max_round_trip
     })
     and match @mode {

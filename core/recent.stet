@@ -1,6 +1,6 @@
 // The last moments of the input, which a late press reaches back into.
 
-import ./mix { silence }
+import ./mix { muted, silence }
 import ./resident
 
 // A ring, which begins as silence. `next` is where the next sample goes, over the oldest.
@@ -43,6 +43,16 @@ pub fn Recent.add_silence(edit self, size: Size) {
   @samples[@next..][..before_end].fill(0.0)
   @samples[..kept - before_end].fill(0.0)
   @next = (@next + kept) % @samples.size
+}
+
+// Adds the input, with silence in place of its first `gap` samples.
+pub fn Recent.add_muted(edit self, input: [F32], gap: Size) {
+  require gap <= input.size
+  claim never panics
+  claim identical(@in_order(), ((old self).in_order() + muted(input, gap))[input.size..])
+
+  @add_silence(gap)
+  @add(input[gap..])
 }
 
 // Returns the newest samples in the order that they were played, as two runs.

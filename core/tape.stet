@@ -14,7 +14,7 @@ import ./chunks { Chunks }
 import ./counter
 import ./history { History, Marks, Step }
 import ./layer_rules
-import ./mix { heard, layered }
+import ./mix { heard, layered, muted, silence }
 import ./pool { Id, Pool }
 import ./span { Span, wrap, wraps_on }
 import ./undo_rules { Saved, can_undo }
@@ -443,37 +443,112 @@ pub fn Tape.overdub(edit self, input: [F32], edit output: [F32]) {
   }
 }
 
-// Like `overdub`, but the output is from `lead` samples past the head.
-pub fn Tape.overdub_ahead(edit self, lead: Size, input: [F32], edit output: [F32]) {
-  require output.size == input.size
+// Like `catch_up`, for input that counts as silence.
+fn Tape.add_silence(edit self, count: Size) {
+  proved require @is_layering()
+  claim never panics except [counter.overflow]
+  claim links_followed() <= 3 * count
+  claim @has_layered(old self, silence(count))
+
+  var done = 0
+  while done < count {
+    invariant links_followed() <= 3 * done
+    invariant 0 <= done <= count and @has_layered(old self, silence(done))
+
+    size = min(count - done, @left_in_chunk(@head))
+    spec so_far = self
+    if not @link_pool.is_newer(@head.link, @layer.links) { @copy_link() }
+    @pass_recorded(size)
+    proof {
+      mix.silence_adds_nothing(so_far.sound, so_far.at(), silence(size))
+      layers_on(old self, so_far, self, silence(done), silence(size))
+      prove identical(silence(done) + silence(size), silence(done + size))
+    }
+
+    done += size
+  }
+}
+
+// Like `overdub`, for input that counts as silence.
+fn Tape.overdub_silence(edit self, edit output: [F32]) {
+  proved require @is_layering()
+  claim never panics except [counter.overflow]
+  claim links_followed() <= 3 * output.size
+  claim @has_layered(old self, silence(output.size))
+  claim every i in 0..output.size {
+    identical(output[i], (old @sound)[wrap(old @at() + i, old @sound.size)])
+  }
+
+  var done = 0
+  while done < output.size {
+    invariant links_followed() <= 3 * done
+    invariant 0 <= done <= output.size and @has_layered(old self, silence(done))
+    invariant every i in 0..done {
+      identical(output[i], (old @sound)[wrap(old @at() + i, old @sound.size)])
+    }
+
+    size = min(output.size - done, @left_in_chunk(@head))
+    proof mix.silence_adds_nothing(old @sound, old @at(), silence(done))
+    proof wraps_on(old @at(), done, size, @sound.size)
+    output[done..done + size].copy_from(@sound_at(@head, size))
+    spec so_far = self
+    @add_silence(size)
+    proof layers_on(old self, so_far, self, silence(done), silence(size))
+    prove identical(silence(done) + silence(size), silence(done + size))
+    done += size
+  }
+}
+
+// Like `overdub`, but the output is from `lead` samples past the head, and the first `gap` samples
+// of the input count as silence.
+pub fn Tape.overdub_ahead(edit self, lead: Size, gap: Size, input: [F32], edit output: [F32]) {
+  require output.size == input.size, gap <= input.size
   proved require @is_layering()
   claim never panics except [counter.overflow]
   claim links_followed() <= 3 * input.size + links_for_lead(lead, input.size)
-  claim @has_layered(old self, input)
+  claim @has_layered(old self, muted(input, gap))
   claim every i in 0..input.size {
-    identical(output[i], heard(old @sound, old @at(), input, i, lead))
+    identical(output[i], heard(old @sound, old @at(), muted(input, gap), i, lead))
   }
 
-  if lead == 0 { return @overdub(input, edit output) }
+  if lead == 0 and gap == 0 { return @overdub(input, edit output) }
+  notes = input[gap..]
+  proof mix.silence_adds_nothing(@sound, @at(), silence(gap))
+  if lead == 0 {
+    @overdub_silence(edit output[..gap])
+    spec past_gap = self
+    @overdub(notes, edit output[gap..])
+    proof layers_on(old self, past_gap, self, silence(gap), notes)
+    prove every i in 0..input.size {
+      identical(output[i], heard(old @sound, old @at(), muted(input, gap), i, 0))
+    } by {
+      mix.heard_past_gap(old @sound, old @at(), input, gap, i, 0)
+    }
 
-  // The output has none of this input until it comes round to where the head is now.
+    return
+  }
+
+  // The output has none of these notes until it comes round to where the first one lands.
   ahead = lead % @length()
-  untouched = min(input.size, @length() - ahead)
+  untouched = min(input.size, gap + @length() - ahead)
   @peek(ahead, edit output[..untouched])
+  if gap > 0 { @add_silence(gap) }
+  spec past_gap = self
 
-  // From then on it follows the head, and is each sample that the head passed plus the input there.
+  // From then on it follows the head, and is each sample that the head passed plus the note there.
   heard_again = input.size - untouched
-  @overdub(input[..heard_again], edit output[untouched..])
-  mix.add(edit output[untouched..], input[..heard_again])
+  @overdub(notes[..heard_again], edit output[untouched..])
+  mix.add(edit output[untouched..], notes[..heard_again])
   spec so_far = self
-  @catch_up(input[heard_again..])
-  proof layers_on(old self, so_far, self, input[..heard_again], input[heard_again..])
+  @catch_up(notes[heard_again..])
+  proof layers_on(past_gap, so_far, self, notes[..heard_again], notes[heard_again..])
+  proof layers_on(old self, past_gap, self, silence(gap), notes)
   prove every i in 0..input.size {
-    identical(output[i], heard(old @sound, old @at(), input, i, lead))
+    identical(output[i], heard(old @sound, old @at(), muted(input, gap), i, lead))
   } by {
-    mix.heard_ahead(old @sound, old @at(), input, i, lead)
+    mix.heard_ahead_past_gap(old @sound, old @at(), input, gap, i, lead)
     if i >= untouched {
-      mix.heard_so_far(old @sound, old @at(), input, heard_again, i - untouched)
+      mix.heard_so_far(old @sound, past_gap.at(), notes, heard_again, i - untouched)
     }
   }
 }

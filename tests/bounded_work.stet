@@ -50,6 +50,9 @@ fn time_session(edit looper: Looper, edit best: Map<Text, Duration>) {
   looper.set_round_trip(64)
   time(edit best, "starting again", () => looper.restart())
   looper.set_round_trip(0)
+  looper.press()
+  time(edit best, "leaving out what was on its way", () => play(edit looper, 64))
+  looper.undo()
   time(edit best, "undoing a doubling", () => looper.undo())
   time(edit best, "clearing", () => looper.clear())
 }

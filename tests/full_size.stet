@@ -63,6 +63,15 @@ fn main() {
   looper.restart()
   run(edit looper, 2 * phrase, _ => 1, at => loop_at(at, layers - 1))
 
+  // A layer that's begun at once leaves out the half second that was on its way, even if it's late.
+  for late_by in [0, looper.settings.max_late] {
+    looper.restart()
+    run(edit looper, late_by, _ => 1, at => loop_at(at, layers - 1))
+    looper.press(late_by)
+    run(edit looper, round_trip - late_by, _ => 1, at => loop_at(late_by + at, layers - 1))
+    run(edit looper, 2 * phrase - round_trip, _ => 0, at => loop_at(round_trip + at, layers - 1))
+  }
+
   faults = page_faults() - faults_before
   if faults > allowed_faults { panic("the session caused {faults} page faults") }
 }
