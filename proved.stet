@@ -353,6 +353,54 @@ proof fn lands_from_the_top(sound: [F32], input: [F32], lead: Int) {
   }
 }
 
+// Once a call has stopped the recording, a press whose foot came down `earlier` than that call
+// never starts it again, whatever happens before the press arrives.
+pub fn overtaken_press_begins_nothing(
+  edit looper: Looper,
+  earlier: Size,
+  stop: Stop,
+  edit since: [Call],
+) fails Refusal {
+  require looper.mode is :recording | :overdubbing, earlier > 0
+  claim if succeeds { looper.mode is :empty | :playing }
+
+  stop_by(edit looper, stop)
+  var late_by = earlier
+  for edit call in since {
+    match edit call {
+      :process(block) => {
+        _ = looper.process(block.input, edit block.output)
+        late_by += block.input.size
+      }
+      :earlier_press(by_more) => looper.press(late_by + by_more)
+      :stop(again) => stop_by(edit looper, again)
+      :double => looper.double()
+      :set_round_trip(round_trip) => looper.set_round_trip(round_trip)
+      :measure => looper.measure_round_trip()
+    }
+  }
+
+  looper.press(late_by)
+}
+
+pub type Stop = restart | undo | clear
+
+pub type Call =
+  | process(Block)
+  | earlier_press(Size)
+  | stop(Stop)
+  | double
+  | set_round_trip(Size)
+  | measure
+
+fn stop_by(edit looper: Looper, stop: Stop) fails Refusal {
+  match stop {
+    :restart => looper.restart()
+    :undo => looper.undo()
+    :clear => looper.clear()
+  }
+}
+
 // The calls for a display can be made at any time.
 pub fn display_never_panics(looper: Looper) -> [Size; 4] {
   claim never panics

@@ -29,6 +29,8 @@ pub type Model {
   // the input comes to the top.
   restarted_at: Int = 0,
   top_at: Int? = none,
+  // How much input there had been each time that a call other than a press stopped the recording.
+  stops: List<Int> = [],
   // All that has come in during the measurement, if one is running.
   measured: List<F32>? = none,
   // What the layer that's being recorded has passed and changed, by place in the phrase and the
@@ -95,15 +97,14 @@ pub fn Model.press(edit self, late_by: Int) -> Refusal? {
     @mode = :recording
   }
 
+  if @mode == :recording and late_by >= @now.sound.size { return :take_is_empty }
+  if @stops.any(stop => @input.size - late_by < stop) { return none }
   match @mode {
     :empty => {
       @now.sound = @input.last_items(late_by).list()
       @mode = :recording
     }
-    :recording => {
-      if late_by >= @now.sound.size { return :take_is_empty }
-      @close(late_by)
-    }
+    :recording => @close(late_by)
     :playing | :finishing => {
       reach = late_by + @settings.snap_window + 1
       start =
@@ -142,6 +143,7 @@ pub fn Model.double(edit self) -> Refusal? {
 pub fn Model.undo(edit self) -> Refusal? {
   if @is_measuring() { return :measuring }
   step = @steps.pop() else return :nothing_to_undo
+  @note_stop()
   @now = step.before
   @position %= @now.sound.size
   @mode = :playing
@@ -151,6 +153,7 @@ pub fn Model.undo(edit self) -> Refusal? {
 pub fn Model.restart(edit self) -> Refusal? {
   if @is_measuring() { return :measuring }
   if @mode is :empty | :recording { return :no_loop }
+  @note_stop()
   @position = (-@round_trip).floor_mod(@now.sound.size)
   @mode = :playing
   @restarted_at = @input.size
@@ -159,7 +162,14 @@ pub fn Model.restart(edit self) -> Refusal? {
 }
 
 pub fn Model.clear(edit self) {
-  self = Model { settings: @settings, input: @input, round_trip: @round_trip, measured: @measured }
+  @note_stop()
+  self = Model {
+    settings: @settings,
+    input: @input,
+    stops: @stops,
+    round_trip: @round_trip,
+    measured: @measured,
+  }
 }
 
 pub fn Model.set_round_trip(edit self, round_trip: Int) -> Refusal? {
@@ -174,6 +184,10 @@ pub fn Model.measure_round_trip(edit self) -> Refusal? {
   if @mode is not :empty | :playing { return :still_recording }
   @measured = []
   none
+}
+
+fn Model.note_stop(edit self) {
+  if @mode is :recording | :overdubbing { @stops.push(@input.size) }
 }
 
 fn Model.end_measurement(edit self) -> Outcome {
