@@ -23,6 +23,8 @@ None.
 9. Starting again never changes a sample of the loop, or costs me an undo step.
 10. A program that uses the looper can be released.
 11. Nothing that I played before starting again lands at the new place.
+12. When starting again, undo or clear has stopped the recording, a press that I made before it never starts
+    recording again.
 
 ## Other rules
 - The first take isn't an undo step. `clear` removes it, and can't be undone. There's no redo.
@@ -39,6 +41,10 @@ None.
 - A doubling never waits for the loop's start. So if it comes just before, a layer's last notes before the
   start are only in the second half, as an undo step of their own.
 - A press while a layer is running on to a start begins a new layer at once.
+- When starting again, undo or clear has ended a take or a layer that was being recorded, a press whose foot
+  came down before that call changes nothing. It doesn't even end a layer that's been begun since, and it's
+  refused only as any other press would be. A foot at the very moment of the call counts as after it. A call
+  that finds the looper just playing, or running on, holds back no press.
 - A late press that closes the first take leaves out what was played after the foot came down. A second
   press with the same `late_by` puts that in a layer.
 - A late press that ends a layer removes nothing, so up to `max_late` of whatever follows the foot stays in

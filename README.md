@@ -36,7 +36,7 @@ so pass pedal events to your audio callback and make them there, between blocks.
 | Call | What it does |
 |-|-|
 | `process(input, edit output)` | Takes a block of any size, and gives the loop's sound from a round trip ahead, without the input. It returns `:take_cut_short` if the first take filled the memory and became the loop. Show the player that, as their next press will begin a layer. It returns `:echo_found` or `:no_echo` if a measurement ended. |
-| `press(late_by = 0)` | The pedal. It begins the first take, then closes it, and then begins and ends layers in turn. `late_by` is how long ago the foot came down, counted back along the input. A layer that's ended late keeps what was played in that time. |
+| `press(late_by = 0)` | The pedal. It begins the first take, then closes it, and then begins and ends layers in turn. `late_by` is how long ago the foot came down, counted back along the input. A layer that's ended late keeps what was played in that time. If `restart`, `undo` or `clear` has stopped the recording in that time, the press changes nothing. |
 | `double()` | Repeats the loop to twice its length, so that later layers can differ between the halves. |
 | `undo()` | Takes back the newest layer or doubling, and plays on from the same place. |
 | `restart()` | Starts the loop again from the top, at once, so the next output is the whole loop's first sample. It ends any layer, which keeps what it has, and a later layer can't reach back past it. It isn't an undo step. |
@@ -162,6 +162,9 @@ NaNs count as one.
 - **Starting again plays the loop from its very first sample,** whatever the round trip and the size of the
   blocks. It ends any layer, and changes no sample and no undo step. It's refused only with no loop, during
   the first take, or during a measurement.
+- **A press to stop recording never starts it again.** Once `restart`, `undo` or `clear` has ended a take or
+  a layer that was being recorded, a press whose foot came down before that call begins nothing. A layer
+  that's only running on doesn't count, as it has had its press.
 - **A measurement** plays the silence and the click above. The echo is the loudest sample from the click on,
   or the earliest in a tie, unless it's under 1/128. Only a measurement and `set_round_trip` change the
   round trip. Neither changes the loop or its undo steps, and a press that reaches back into a measurement
@@ -193,8 +196,7 @@ from past full scale down to the faintest:
   a measurement.
 - A late press gives the loop that a press on time would have, unless it ends a layer or the foot came down
   during a measurement. It's also proved for closing the take, and for a layer that's begun from plain
-  playing and doesn't snap. All of this supposes that only blocks came in between. If a `restart` or an
-  `undo` has ended a layer meanwhile, a press that was meant to end it begins a new one.
+  playing and doesn't snap. All of this supposes that only blocks came in between.
 
 Bounded work is proved only for moves along the chain, which are counted as calls of `Chain.next` and
 `Chain.previous`. Copying a link also takes a step for each lap, so that grows as the loop is doubled, up

@@ -118,6 +118,9 @@ pub unique type Looper {
   is_cut_short: Bool = false,
   measurement: Measurement? = none,
   last_restart: Restart? = none,
+  // How many samples have come in since `restart`, `undo` or `clear` last stopped a recording. It
+  // counts no further than `max_late`, as no press is later than that.
+  since_stop: Size,
 }
   claim @is_valid()
 
@@ -125,6 +128,7 @@ pub unique type Looper {
 pub fn Looper.new(settings: Settings) -> Looper {
   claim result.settings == settings and result.mode == :empty
   claim result.round_trip == 0 and not result.is_measuring()
+  claim result.stopped_ago() == settings.max_late
   claim every sample in result.recent_input() { sample == 0.0 }
 
   // No room is set aside for laps that the memory couldn't hold, at a chunk for each.
@@ -138,6 +142,7 @@ pub fn Looper.new(settings: Settings) -> Looper {
     mode: :empty,
     tape,
     recent: Recent.new(settings.max_late + settings.snap_window),
+    since_stop: settings.max_late,
   }
 }
 
@@ -153,12 +158,14 @@ pub fn Looper.process(edit self, input: [F32], edit output: [F32]) -> Outcome {
   // This holds however long the loop is.
   claim links_followed() <= 3 * input.size + 1 + 2 * links_for_lead(@round_trip, input.size)
   claim @recent_input().size == (old self).recent_input().size
+  claim @keeps_stop(old self, input.size)
   claim if (old self).is_measuring() {
     @has_measured(old self, input, output, result)
   } else {
     @has_run(old self, input, output, result)
   }
 
+  @since_stop = min(@since_stop + input.size, @settings.max_late)
   if @is_measuring() { @measure(input, edit output) } else { @run(input, edit output) }
 }
 
@@ -262,7 +269,8 @@ fn Looper.finish_layer(edit self, gap: Size, input: [F32], edit output: [F32]) {
 // message was delayed or fell inside the last block. A take or a layer then begins back there, with
 // what's been played since, and the first take ends back there, even if it has been cut short
 // since. A layer that's ended late keeps all that it has recorded, and none begins further back
-// than the last `restart`.
+// than the last `restart`. If `restart`, `undo` or `clear` has stopped a recording since the foot
+// came down, the press changes nothing.
 //
 // Every repeat of the first take has a start. A layer that's begun just after one reaches back to
 // it, and a layer that's ended just before one runs on to it. Notes between the press and the start
@@ -284,7 +292,9 @@ pub fn Looper.press(edit self, late_by: Size = 0) fails Refusal {
   claim if fails { identical(self, old self) }
   claim identical(@recent_input(), (old self).recent_input())
   claim @keeps_round_trip(old self) and @keeps_restart(old self, 0)
-  claim if succeeds {
+  claim @keeps_stop(old self, 0)
+  claim if (old self).is_overtaken(late_by) { identical(self, old self) }
+  claim if succeeds and not (old self).is_overtaken(late_by) {
     not @was_cut_short() and match (old self).mode_at_foot(late_by) {
       :empty => @has_begun_take(late_by)
       :recording => @has_closed_take(old self, late_by)
@@ -296,9 +306,10 @@ pub fn Looper.press(edit self, late_by: Size = 0) fails Refusal {
   if @is_measuring() { fail :measuring }
   if late_by > @settings.max_late { fail :too_late }
   match @mode {
-    :empty => @begin_take(late_by)
     :recording => @close_take(late_by)
     :playing if @is_cut_short and late_by >= @tape.unrecorded() => @close_cut_take(late_by)
+    _ if late_by > @since_stop => {}
+    :empty => @begin_take(late_by)
     :playing | :finishing => @begin_layer(late_by)
     :overdubbing => @end_layer(late_by)
   }
@@ -415,6 +426,7 @@ pub fn Looper.double(edit self) fails Refusal {
       and old @tape.has_room_to_double())
   claim if (old self).is_measuring() { fails :measuring }
   claim if fails { identical(self, old self) } else { @has_doubled(old self) }
+  claim @keeps_stop(old self, 0)
   claim identical(@recent_input(), (old self).recent_input())
   claim @keeps_round_trip(old self) and @keeps_restart(old self, 0)
 
@@ -437,11 +449,13 @@ pub fn Looper.undo(edit self) fails Refusal {
   claim fails == ((old self).is_measuring() or (old self).steps().size == 0)
   claim if (old self).is_measuring() { fails :measuring }
   claim if fails { identical(self, old self) } else { @has_undone(old self) }
+  claim if succeeds { @has_noted_stop(old self) }
   claim identical(@recent_input(), (old self).recent_input())
   claim @keeps_round_trip(old self) and @keeps_restart(old self, 0)
 
   if @is_measuring() { fail :measuring }
   if @undo_steps() == 0 { fail :nothing_to_undo }
+  @note_stop()
   @tape.undo()
   @mode = :playing
 }
@@ -457,11 +471,13 @@ pub fn Looper.restart(edit self) fails Refusal {
   claim succeeds == (not (old self).is_measuring() and (old self).has_loop())
   claim if (old self).is_measuring() { fails :measuring }
   claim if fails { identical(self, old self) } else { @has_restarted(old self) }
+  claim if succeeds { @has_noted_stop(old self) }
   claim identical(@recent_input(), (old self).recent_input())
   claim @keeps_round_trip(old self)
 
   if @is_measuring() { fail :measuring }
   if @mode is :empty | :recording { fail :no_loop }
+  @note_stop()
   @tape.restart(@round_trip)
   @mode = :playing
   @last_restart = Restart { time: @tape.time, round_trip: @round_trip }
@@ -476,12 +492,18 @@ pub fn Looper.clear(edit self) {
   claim links_followed() == 0
   claim @mode == :empty and @sound().size == 0 and @steps().size == 0
   claim identical(@recent_input(), (old self).recent_input())
-  claim @keeps_round_trip(old self)
+  claim @keeps_round_trip(old self) and @has_noted_stop(old self)
 
+  @note_stop()
   @tape.clear()
   @mode = :empty
   @is_cut_short = false
   @last_restart = none
+}
+
+// A press that was meant to stop this recording may still be on its way.
+fn Looper.note_stop(edit self) {
+  if @mode is :recording | :overdubbing { @since_stop = 0 }
 }
 
 // Says how long sound takes to leave the sound card and come back. The output then runs that far

@@ -17,7 +17,7 @@ pub fn undo_takes_back_a_layer(
   edit saved: [F32],
 ) fails Refusal {
   require saved.size == looper.length()
-  proved require looper.mode_at_foot(late_by) == :playing
+  proved require looper.mode_at_foot(late_by) == :playing and not looper.is_overtaken(late_by)
   claim if succeeds { identical(saved, (old looper).sound()) }
 
   looper.press(late_by)
@@ -312,7 +312,11 @@ pub fn no_note_crosses_a_restart(edit looper: Looper, edit since: Block, late_by
   proved require not looper.was_cut_short()
   spec sound = (old looper).sound()
   spec played_since = newest(old since.input, old since.input.size - old looper.round_trip)
-  claim if succeeds { identical(looper.sound(), layered(sound, 0, played_since)) }
+  spec stopped_ago = if old looper.mode == :overdubbing { 0 } else { (old looper).stopped_ago() }
+
+  // It adds nothing at all if the foot came down before a recording was stopped.
+  spec added = if late_by > stopped_ago + old since.input.size { [] } else { played_since }
+  claim if succeeds { identical(looper.sound(), layered(sound, 0, added)) }
 
   looper.restart()
   spec start = looper.at()
@@ -367,6 +371,8 @@ pub fn overtaken_press_begins_nothing(
   stop_by(edit looper, stop)
   var late_by = earlier
   for edit call in since {
+    invariant looper.mode is :empty | :playing and looper.stopped_ago() < late_by
+
     match edit call {
       :process(block) => {
         _ = looper.process(block.input, edit block.output)

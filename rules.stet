@@ -58,6 +58,30 @@ internal spec fn Looper.mode_at_foot(self, late_by: Int) -> Mode {
   if @was_cut_short() and late_by >= @unrecorded() { :recording } else { @mode }
 }
 
+// How many samples have come in since a call other than a press stopped a recording, up to
+// `max_late`.
+internal spec fn Looper.stopped_ago(self) -> Int { @since_stop }
+
+// The last such stop is the same one, and is this many samples further in the past.
+spec fn Looper.keeps_stop(self, before: Looper, elapsed: Int) -> Bool {
+  @stopped_ago() == min(before.stopped_ago() + elapsed, @settings.max_late)
+}
+
+// It's a stop if a take or a layer was being recorded, but not if a layer was only running on.
+spec fn Looper.has_noted_stop(self, before: Looper) -> Bool {
+  if before.mode is :recording | :overdubbing {
+    @stopped_ago() == 0
+  } else {
+    @keeps_stop(before, 0)
+  }
+}
+
+// The foot came down before that stop. If a take has been begun since, the press is refused
+// instead, as that take would have no samples.
+internal spec fn Looper.is_overtaken(self, late_by: Int) -> Bool {
+  late_by > @stopped_ago() and @mode_at_foot(late_by) != :recording
+}
+
 // All that has come in during the measurement that's running.
 internal spec fn Looper.measured(self) -> [F32] {
   if @measurement is some(running) { running.input } else { [] }
@@ -75,6 +99,7 @@ spec fn Looper.differs_only_in_round_trip(self, before: Looper) -> Bool {
     and identical(@tape, before.tape)
     and identical(@recent, before.recent)
     and @keeps_restart(before, 0)
+    and @keeps_stop(before, 0)
     and @was_cut_short() == before.was_cut_short()
 }
 
@@ -93,6 +118,7 @@ spec fn Looper.is_valid(self) -> Bool {
   )
     and @recent_input().size >= @settings.max_late + @settings.snap_window
     and @round_trip <= @settings.max_round_trip
+    and @since_stop <= @settings.max_late
     and (if @measurement is some(running) {
       @mode is :empty | :playing
         and running.longest == @settings.max_round_trip

@@ -137,6 +137,7 @@ test "an undo doesn't let a late press reach past starting again" {
   var looper = ahead_by(0, phrase, block, with_round_trip)
   looper.press()
   _ = hear(edit looper, [90, 90, 90], block)
+  looper.press()
   looper.restart()
   _ = hear(edit looper, [10], block)
   looper.undo()
