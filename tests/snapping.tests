@@ -110,3 +110,17 @@ test "a doubling chooses its half by the whole loop's start, and not by a repeat
   looper.double()
   expect looper.position() == position
 }
+
+test "on a loop that's within the snap window, a layer stops if a start came after the foot" {
+  (late_by, block) = (each(0..=2), each(1..=7))
+  var looper = counting(8, block)
+  looper.press()
+  _ = hear(edit looper, List.filled(6, 10) + [20], block)
+  looper.press(late_by)
+  _ = hear(edit looper, [50, 50], block)
+  if late_by == 0 {
+    expect looper.mode == :finishing and contents(looper) == [31, 62, 63, 14, 15, 16]
+  } else {
+    expect looper.mode == :playing and contents(looper) == [31, 12, 13, 14, 15, 16]
+  }
+}
