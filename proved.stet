@@ -130,6 +130,18 @@ pub fn layer_runs_on_to_the_start(edit looper: Looper, edit last: Block, edit re
   _ = looper.process(rest.input, edit rest.output)
 }
 
+// If a start comes between the foot and the press, the layer stops when the press arrives, however
+// short the loop is.
+pub fn late_press_waits_for_no_second_start(edit looper: Looper, edit delay: Block) {
+  require looper.mode == :overdubbing, delay.input.size <= looper.settings.max_late
+  proved require looper.in_phrase() == 0 or looper.in_phrase() + delay.input.size >= looper.phrase()
+  claim never panics except [counter.overflow]
+  claim looper.mode == :playing
+
+  _ = looper.process(delay.input, edit delay.output)
+  looper.press(late_by: delay.input.size) catch _ { never }
+}
+
 // However far back a new layer's press reaches, it doesn't add the last layer's notes again.
 pub fn no_note_is_added_twice(edit looper: Looper, edit notes: Block, late_by: Size) fails Refusal {
   require looper.mode == :overdubbing, notes.input.size > 0

@@ -333,11 +333,11 @@ spec fn Looper.has_ended_layer(self, before: Looper, late_by: Int) -> Bool {
     and @mode == if before.is_near_start(late_by, before.phrase()) { :finishing } else { :playing }
 }
 
-// With a start every `period` samples, one is still to come, and within the snap window of where
-// the foot came down.
+// With a start every `period` samples, the first one from where the foot came down is still to
+// come, and is within the snap window of there.
 spec fn Looper.is_near_start(self, late_by: Int, period: Int) -> Bool {
   foot = wrap(@at(), period) - late_by
-  wrap(@at(), period) != 0 and period <= foot + @settings.snap_window
+  foot > 0 and period <= foot + @settings.snap_window
 }
 
 // The loop repeats itself, and the doubling is an undo step. So is the rest of a layer.

@@ -117,7 +117,8 @@ pub fn Model.press(edit self, late_by: Int) -> Refusal? {
       for back in reverse 1..=ago { @add(@input.size - back, @place(-back)) }
     }
     :overdubbing => {
-      var wait = 0
+      // The layer can only run on to the first start from where the foot came down.
+      var wait = -late_by
       while not @is_start(wait) { wait += 1 }
       @mode = if 0 < wait <= @settings.snap_window - late_by { :finishing } else { :playing }
     }
