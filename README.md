@@ -153,8 +153,7 @@ NaNs count as one.
 - **Nothing that was played before starting again lands at the new place.** One round trip of input after
   a `restart` counts as silence, in a layer and for a press that reaches back to it.
 - **A layer that's ended just before a repeat's start runs on to it,** and no further. If the press only arrives
-  after the start, the layer stops then. That last part holds only for a loop that's longer than
-  `snap_window`. On a shorter one, the layer can run on for another pass (see REVIEWS.md).
+  after the start, the layer stops then, on a loop of any length.
 - **A note that's played in time lands on the sample that was heard,** if the round trip is right, and the
   loop doesn't jump while the note is on its way. It jumps when the round trip is changed, and when a late
   press closes a take that was cut short. A doubling in that time can put the note at the same place in the

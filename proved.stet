@@ -138,7 +138,14 @@ pub fn late_press_waits_for_no_second_start(edit looper: Looper, edit delay: Blo
   claim never panics except [counter.overflow]
   claim looper.mode == :playing
 
+  spec arrival = looper.in_phrase() + delay.input.size
+  proof {
+    repeats_evenly(looper, looper.at() + delay.input.size)
+    span.wraps_in_stages(looper.at(), delay.input.size, looper.phrase())
+  }
+
   _ = looper.process(delay.input, edit delay.output)
+  prove looper.in_phrase() == wrap(arrival, looper.phrase())
   looper.press(late_by: delay.input.size) catch _ { never }
 }
 

@@ -26,11 +26,11 @@ pub fn reach_back(position: Size, length: Size, late_by: Size, window: Size) -> 
   if since_start <= window { late_by + since_start } else { late_by }
 }
 
-// Says whether the press was just ahead of a start, and that's still to come.
+// Says whether the first start from where the foot came down is near, and is still to come.
 pub fn is_ahead_of_start(position: Size, length: Size, late_by: Size, window: Size) -> Bool {
   require position < length
 
-  position > 0 and late_by + (length - position) <= window
+  position > late_by and late_by + (length - position) <= window
 }
 
 spec fn is_start(position: Int, length: Int) -> Bool { length > 0 and position % length == 0 }
