@@ -138,14 +138,8 @@ pub fn late_press_waits_for_no_second_start(edit looper: Looper, edit delay: Blo
   claim never panics except [counter.overflow]
   claim looper.mode == :playing
 
-  spec arrival = looper.in_phrase() + delay.input.size
-  proof {
-    repeats_evenly(looper, looper.at() + delay.input.size)
-    span.wraps_in_stages(looper.at(), delay.input.size, looper.phrase())
-  }
-
+  proof span.wraps_in_stages(looper.at(), delay.input.size, looper.phrase())
   _ = looper.process(delay.input, edit delay.output)
-  prove looper.in_phrase() == wrap(arrival, looper.phrase())
   looper.press(late_by: delay.input.size) catch _ { never }
 }
 
@@ -217,7 +211,6 @@ pub fn notes_land_on_what_was_heard(
     mix.silence_adds_nothing(sound, start, quiet[..first_answered + i])
   }
 
-  prove identical(muted(answer.input, looper.on_its_way()), answer.input)
   _ = looper.process(answer.input, edit answer.output)
   prove every i in 0..answer.input.size {
     place = wrap(landing + i, sound.size)
@@ -370,7 +363,6 @@ proof fn lands_from_the_top(sound: [F32], input: [F32], lead: Int) {
 
   if lead <= input.size {
     mix.layer_past_gap(sound, wrap(-lead, sound.size), input, lead)
-    span.wraps_in_stages(-lead, lead, sound.size)
   } else {
     mix.silence_adds_nothing(sound, wrap(-lead, sound.size), muted(input, lead))
   }

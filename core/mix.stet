@@ -183,7 +183,6 @@ pub proof fn mute_in_parts(sound: [F32], start: Int, first: [F32], second: [F32]
     layered(layered(sound, start, early), wrap(start + first.size, sound.size), rest),
   )
 
-  prove identical(muted(first + second, gap), early + rest)
   layer_in_parts(sound, start, early, rest)
 }
 
@@ -213,7 +212,6 @@ pub proof fn heard_past_gap(sound: [F32], start: Int, input: [F32], gap: Int, at
   if at < gap {
     silence_adds_nothing(sound, start, muted(input, gap)[..at])
   } else {
-    prove identical(muted(input, gap)[..at], muted(input[..at], gap))
     layer_past_gap(sound, start, input[..at], gap)
     span.wraps_in_stages(start + gap, at - gap + lead, sound.size)
   }

@@ -50,7 +50,7 @@ proof fn drops_turns(count: Int, turns: Int, size: Int) {
   wraps_to_place(count.floor_div(size) + turns, wrap(count, size), size)
 }
 
-pub proof fn wraps_to_place(turns: Int, place: Int, size: Int) {
+proof fn wraps_to_place(turns: Int, place: Int, size: Int) {
   require 0 <= place < size
   claim wrap(turns * size + place, size) == place
 }

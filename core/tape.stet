@@ -111,7 +111,6 @@ pub fn Tape.in_phrase(self) -> Size {
   claim never panics
   claim result == wrap(@at(), @phrase) and result < @phrase
 
-  proof span.wraps_to_place(@head.lap, @head.in_phrase, @phrase)
   @head.in_phrase
 }
 
@@ -482,7 +481,11 @@ fn Tape.overdub_silence(edit self, edit output: [F32]) {
   var done = 0
   while done < output.size {
     invariant links_followed() <= 3 * done
+
+    // The layer has gained only silence.
     invariant 0 <= done <= output.size and @has_layered(old self, silence(done))
+
+    // So the output is the loop as it was, even on a second pass.
     invariant every i in 0..done {
       identical(output[i], (old @sound)[wrap(old @at() + i, old @sound.size)])
     }
@@ -494,7 +497,6 @@ fn Tape.overdub_silence(edit self, edit output: [F32]) {
     spec so_far = self
     @add_silence(size)
     proof layers_on(old self, so_far, self, silence(done), silence(size))
-    prove identical(silence(done) + silence(size), silence(done + size))
     done += size
   }
 }
@@ -516,9 +518,7 @@ pub fn Tape.overdub_ahead(edit self, lead: Size, gap: Size, input: [F32], edit o
   proof mix.silence_adds_nothing(@sound, @at(), silence(gap))
   if lead == 0 {
     @overdub_silence(edit output[..gap])
-    spec past_gap = self
     @overdub(notes, edit output[gap..])
-    proof layers_on(old self, past_gap, self, silence(gap), notes)
     prove every i in 0..input.size {
       identical(output[i], heard(old @sound, old @at(), muted(input, gap), i, 0))
     } by {
