@@ -1,7 +1,9 @@
 # Notes
 
 ## Open questions
-None.
+1. **Should a new take be able to reach back past starting again?** If a loop that's just playing is started
+   again and then cleared, a late press begins a take with the input from before both. For now it can, as
+   rules 2 and 11 are about a place in the loop, and that loop is gone.
 
 ## What must always hold
 1. Undo gives me back the loop that I had before, sample for sample.
@@ -89,6 +91,4 @@ None.
 - After starting again, one round trip of input counts as silence, in a layer and for a later press that
   reaches back to it. That's the round trip at the call, even if it's then changed. Starting again once more
   counts afresh. Clearing ends that time, but what has come in by then stays silent.
-- Clearing forgets that the loop was started again, so a late press that begins a new take can have input
-  from before then.
 - With no loop, or during the first take, starting again is refused for the same reason as a doubling.

@@ -151,19 +151,20 @@ NaNs count as one.
   input since the foot came down, or since a repeat's start if it snaps, but never reaches back past
   input that's already in the loop, or past a `restart`.
 - **Nothing that was played before starting again lands at the new place.** One round trip of input after
-  a `restart` counts as silence, in a layer and for a press that reaches back to it.
-- **A layer that's ended just before a repeat's start runs on to it,** and no further. If the press only arrives
-  after the start, the layer stops then, on a loop of any length.
-- **A note that's played in time lands on the sample that was heard,** if the round trip is right, and the
-  loop doesn't jump while the note is on its way. It jumps when the round trip is changed, and when a late
-  press closes a take that was cut short. A doubling in that time can put the note at the same place in the
-  second half.
+  a `restart` counts as silence, in a layer and for a press that reaches back to it. So the notes that
+  were on their way are in no layer, if the round trip was right at the call.
+- **A layer that's ended just before a repeat's start runs on to it,** and no further. If the press only
+  arrives after the start, the layer stops then, on a loop of any length.
+- **A layer's note that's played in time lands on the sample that was heard,** if the round trip is right,
+  and the loop doesn't jump while the note is on its way. It jumps when the round trip is changed, and when
+  a late press closes a take that was cut short. A doubling in that time can put the note at the same place
+  in the second half.
 - **Starting again plays the loop from its very first sample,** whatever the round trip and the size of the
   blocks. It ends any layer, and changes no sample and no undo step. It's refused only with no loop, during
   the first take, or during a measurement.
-- **A press to stop recording never starts it again.** Once `restart`, `undo` or `clear` has ended a take or
-  a layer that was being recorded, a press whose foot came down before that call begins nothing. A layer
-  that's only running on doesn't count, as it has had its press.
+- **A press from before the recording was stopped never starts it again.** Once `restart`, `undo` or `clear`
+  has ended a take or a layer that was being recorded, a press whose foot came down before that call begins
+  nothing. A layer that's only running on doesn't count, as it has had its press.
 - **A measurement** plays the silence and the click above. The echo is the loudest sample from the click on,
   or the earliest in a tie, unless it's under 1/128. Only a measurement and `set_round_trip` change the
   round trip. Neither changes the loop or its undo steps, and a press that reaches back into a measurement

@@ -104,3 +104,8 @@ wanted.
 10. **Should a late press reach back past `clear`?** Record 100 ms of a layer, clear, play 10 ms of silence,
     and call `press(late_by: 1_920)`. The foot came down to end the layer, but a new take begins, and opens
     with 1,440 samples of the layer that was erased. Question 1 asks the same of a restart and an undo.
+
+## 2027-01-07, what became of these
+
+Both bugs are fixed. The owner had questions 1, 4, 9 and 10 mended as faults, and settled the rest as built.
+NOTES.md has the rules that now hold.
