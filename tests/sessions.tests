@@ -121,7 +121,7 @@ test "a late press gives the loop that a press on time would have" (seed: u64) {
     settings = random_settings(edit rng)
     before = List.filled_by(rng.below(16), _ => random_action(edit rng))
 
-    // A layer that's ended late keeps what was played in the meantime, as NOTES.md says. During a
+    // A layer that's ended late keeps what was played in the meantime, as README.md says. During a
     // measurement, a press on time would be refused.
     start = check_session(settings, before)
     if start.mode == :overdubbing or start.is_measuring() { continue }
