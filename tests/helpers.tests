@@ -1,12 +1,14 @@
 // Most examples write samples as whole numbers, which are easy to read and add up exactly.
+//
+// A helper that takes `block` cuts its input into blocks of that size. Left out, it's one block.
 
 import looper { Looper, Outcome, Settings }
 
 // Has room for eight chunks of four samples.
 pub const small = Settings { memory: 32, max_late: 10, snap_window: 0, chunk_size: 4 }
 
-// Allows a round trip of three samples.
-pub const with_round_trip = Settings {
+// Has room for 32 chunks of two samples. Its round trip is 0 unless an example sets or measures it.
+pub const short_chunks = Settings {
   memory: 64,
   max_late: 4,
   snap_window: 0,
@@ -14,56 +16,55 @@ pub const with_round_trip = Settings {
   max_round_trip: 3,
 }
 
-// Processes one block, and returns what the player hears.
-pub fn play(edit looper: Looper, input: [Int]) -> List<Int> {
-  whole_numbers(play_audio(edit looper, floats(input)))
+pub const with_snap = Settings { ..short_chunks, snap_window: 2 }
+
+// The first take of most examples.
+pub const phrase: List<Int> = [1, 2, 3, 4, 5, 6]
+
+// Returns what the player hears.
+pub fn play(edit looper: Looper, input: [Int], block: Size? = none) -> List<Int> {
+  whole_numbers(play_audio(edit looper, floats(input), block))
 }
 
-pub fn play_audio(edit looper: Looper, input: [F32]) -> List<F32> {
-  var output = List.filled(input.size, F32(-1))
-  expect looper.process(input, edit output) == :ok
+// Like `play`, for input that's all silence.
+pub fn listen(edit looper: Looper, size: Size, block: Size? = none) -> List<Int> {
+  play(edit looper, List.filled(size, 0), block)
+}
+
+// Like `play`, for samples that needn't be whole numbers.
+pub fn play_audio(edit looper: Looper, input: [F32], block: Size? = none) -> List<F32> {
+  (output, reports) = play_with_reports(edit looper, input, block)
+  expect reports == []
   output
 }
 
-// Returns what the player hears, and what the blocks reported other than `:ok`.
-pub fn play_in_blocks(edit looper: Looper, input: [F32], size: Size) -> (List<F32>, List<Outcome>) {
-  var output = List.filled(input.size, F32(-1)), reports = List<Outcome>()
-  for start in 0..input.size by size {
-    end = min(start + size, input.size)
+// Like `play_audio`, but also returns what the blocks reported other than `:ok`.
+pub fn play_with_reports(
+  edit looper: Looper,
+  input: [F32],
+  block: Size? = none,
+) -> (List<F32>, List<Outcome>) {
+  var output = List.filled(input.size, F32(-1)), reports = List<Outcome>(), start = 0
+  loop {
+    end = min(start + (block else input.size), input.size)
     outcome = looper.process(input[start..end], edit output[start..end])
     if outcome != :ok { reports.push(outcome) }
+    if end == input.size { return (output, reports) }
+    start = end
   }
-
-  (output, reports)
 }
 
-// Returns what the player hears, from blocks that have nothing to report.
-pub fn hear(edit looper: Looper, input: [Int], block: Size) -> List<Int> {
-  (output, reports) = play_in_blocks(edit looper, floats(input), block)
-  expect reports == []
-  whole_numbers(output)
-}
-
-// Processes one block of silence.
-pub fn listen(edit looper: Looper, size: Size) -> List<Int> {
-  play(edit looper, List.filled(size, 0))
-}
-
-// Returns a looper that's playing the phrase, from its start.
-pub fn looping(phrase: [Int], settings: Settings = small) -> Looper {
+// Returns a looper that has just recorded these notes as its first take.
+pub fn looping(
+  notes: [Int],
+  settings: Settings = small,
+  block: Size? = none,
+  round_trip: Size? = none,
+) -> Looper {
   var looper = Looper(settings)
+  if round_trip is some(samples) { looper.set_round_trip(samples) }
   looper.press()
-  _ = play(edit looper, phrase)
-  looper.press()
-  looper
-}
-
-// Sets the round trip, and then records the take.
-pub fn ahead_by(round_trip: Size, notes: [Int], block: Size, settings: Settings) -> Looper {
-  var looper = Looper(settings)
-  looper.set_round_trip(round_trip)
-  looper.press()
-  expect hear(edit looper, notes, block) == List.filled(notes.size, 0)
+  expect play(edit looper, notes, block) == List.filled(notes.size, 0)
   looper.press()
   looper
 }

@@ -1,7 +1,9 @@
 // The foot comes down to stop recording, but another call gets there before the press does.
 
 import looper { Looper, Mode, Settings }
-import ./helpers { ahead_by, contents, count_to, floats, hear, play_in_blocks, with_round_trip }
+import ./helpers {
+  contents, count_to, floats, looping, phrase, play, play_with_reports, short_chunks, with_snap,
+}
 
 type Stop = restart | undo | clear
 
@@ -15,11 +17,11 @@ fn make(edit looper: Looper, stop: Stop) {
 
 // Returns a looper whose layer of 10 10 10 was ended by that call, one sample ago.
 fn stopped_by(stop: Stop, block: Size) -> Looper {
-  var looper = ahead_by(0, count_to(6), block, with_round_trip)
+  var looper = looping(phrase, short_chunks, block)
   looper.press()
-  _ = hear(edit looper, [10, 10, 10], block)
+  _ = play(edit looper, [10, 10, 10], block)
   make(edit looper, stop)
-  _ = hear(edit looper, [0], block)
+  _ = play(edit looper, [0], block)
   looper
 }
 
@@ -27,19 +29,19 @@ test "a press begins nothing if starting again, undo or clear ended its layer fi
   (stop, block) = (each(Stop.all), each(1..=3))
   var looper = stopped_by(stop, block)
   for _ in 0..each(1, 2) { looper.press(late_by: 2) }
-  _ = hear(edit looper, [50, 50], block)
+  _ = play(edit looper, [50, 50], block)
   state = (looper.mode, looper.undo_steps(), contents(looper))
   match stop {
     :restart => expect state == (Mode.playing, 1, [11, 12, 13, 4, 5, 6])
-    :undo => expect state == (Mode.playing, 0, count_to(6))
+    :undo => expect state == (Mode.playing, 0, phrase)
     :clear => expect state == (Mode.empty, 0, [])
   }
 }
 
 test "a press begins nothing if clear ended its take first" {
-  var looper = Looper(with_round_trip)
+  var looper = Looper(short_chunks)
   looper.press()
-  _ = hear(edit looper, [1, 2, 3], each(1..=3))
+  _ = play(edit looper, [1, 2, 3], each(1..=3))
   looper.clear()
   looper.press(late_by: 1)
   expect looper.mode == :empty
@@ -57,11 +59,11 @@ test "other calls in between don't let an overtaken press begin anything" {
 
 test "a measurement counts as time since the recording was stopped" {
   (late_by, mode) = each((7, Mode.recording), (8, Mode.empty))
-  var looper = Looper(Settings { ..with_round_trip, max_late: 8 })
+  var looper = Looper(Settings { ..short_chunks, max_late: 8 })
   looper.press()
   looper.clear()
   looper.measure_round_trip()
-  _ = play_in_blocks(edit looper, floats(count_to(7)), each(1, 7))
+  _ = play_with_reports(edit looper, floats(count_to(7)), each(1, 7))
   looper.press(late_by)
   expect looper.mode == mode
 }
@@ -87,26 +89,26 @@ test "a foot at the very moment of starting again begins a layer" {
   block = each(1..=3)
   var looper = stopped_by(:restart, block)
   looper.press(late_by: 1)
-  _ = hear(edit looper, [50, 50], block)
+  _ = play(edit looper, [50, 50], block)
   expect contents(looper) == [11, 62, 63, 4, 5, 6] and looper.undo_steps() == 2
 }
 
 test "a press from before starting again begins a layer if the looper was just playing" {
   block = each(1..=3)
-  var looper = ahead_by(0, count_to(6), block, with_round_trip)
-  _ = hear(edit looper, [0, 0, 0], block)
+  var looper = looping(phrase, short_chunks, block)
+  _ = play(edit looper, [0, 0, 0], block)
   looper.restart()
-  _ = hear(edit looper, [10], block)
+  _ = play(edit looper, [10], block)
   looper.press(late_by: 2)
   expect looper.mode == :overdubbing and contents(looper) == [11, 2, 3, 4, 5, 6]
 }
 
 test "a press from before the call records if the layer was only running on" {
-  var looper = ahead_by(0, count_to(6), 6, Settings { ..with_round_trip, snap_window: 2 })
+  var looper = looping(phrase, with_snap)
   looper.press()
-  _ = hear(edit looper, [10, 10, 10, 10], 4)
+  _ = play(edit looper, [10, 10, 10, 10])
   looper.press()
-  _ = hear(edit looper, [10], 1)
+  _ = play(edit looper, [10])
   stop = each(Stop.all)
   make(edit looper, stop)
   looper.press(late_by: 1)

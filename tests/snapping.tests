@@ -1,16 +1,9 @@
 import looper { Looper, Settings }
-import ./helpers {
-  ahead_by, contents, count_to, hear, listen, looping, play, small, with_round_trip,
-}
+import ./helpers { contents, listen, looping, phrase, play, short_chunks, small, with_snap }
 
 // Returns a silent loop of ten samples, whose presses snap from up to two samples away.
 fn snapping() -> Looper {
   looping(List.filled(10, 0), Settings { ..small, snap_window: 2 })
-}
-
-// Returns a looper that's playing 1 to 6, from the start.
-fn counting(snap_window: Size, block: Size) -> Looper {
-  ahead_by(0, count_to(6), block, Settings { ..with_round_trip, snap_window })
 }
 
 test "a layer that's begun just after the start has the notes from the start" {
@@ -81,30 +74,30 @@ test "a finishing layer still ends at the start if the loop is doubled first" {
 
 test "a layer that's begun just after a repeat's start has the notes from there" {
   (doublings, block) = (each(1, 2), each(1..=20))
-  earlier = count_to(6).repeat((1 << doublings) - 1)
-  var looper = counting(2, block)
+  earlier = phrase.repeat((1 << doublings) - 1)
+  var looper = looping(phrase, with_snap, block)
   for _ in 0..doublings { looper.double() }
-  _ = hear(edit looper, List.filled(earlier.size, 0) + [10, 20], block)
+  _ = play(edit looper, List.filled(earlier.size, 0) + [10, 20], block)
   looper.press()
-  _ = hear(edit looper, [30], block)
+  _ = play(edit looper, [30], block)
   expect contents(looper) == earlier + [11, 22, 33, 4, 5, 6]
 }
 
 test "a layer that's ended just before a repeat's start runs on to it, and no further" {
   block = each(1..=6)
-  var looper = counting(2, block)
+  var looper = looping(phrase, with_snap, block)
   looper.double()
   looper.press()
-  _ = hear(edit looper, List.filled(5, 10), block)
+  _ = play(edit looper, List.filled(5, 10), block)
   looper.press()
   expect looper.mode == :finishing
-  _ = hear(edit looper, [10, 10], block)
+  _ = play(edit looper, [10, 10], block)
   expect looper.mode == :playing and contents(looper) == [11, 12, 13, 14, 15, 16, 1, 2, 3, 4, 5, 6]
 }
 
 test "a doubling chooses its half by the whole loop's start, and not by a repeat's" {
   (pressed_at, position) = each((5, 5), (11, 23))
-  var looper = counting(2, 6)
+  var looper = looping(phrase, with_snap)
   looper.double()
   _ = listen(edit looper, pressed_at)
   looper.double()
@@ -113,11 +106,11 @@ test "a doubling chooses its half by the whole loop's start, and not by a repeat
 
 test "on a loop that's within the snap window, a layer stops if a start came after the foot" {
   (late_by, block) = (each(0..=2), each(1..=7))
-  var looper = counting(8, block)
+  var looper = looping(phrase, Settings { ..short_chunks, snap_window: 8 }, block)
   looper.press()
-  _ = hear(edit looper, List.filled(6, 10) + [20], block)
+  _ = play(edit looper, List.filled(6, 10) + [20], block)
   looper.press(late_by)
-  _ = hear(edit looper, [50, 50], block)
+  _ = play(edit looper, [50, 50], block)
   if late_by == 0 {
     expect looper.mode == :finishing and contents(looper) == [31, 62, 63, 14, 15, 16]
   } else {
