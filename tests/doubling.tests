@@ -1,5 +1,5 @@
 import looper { Looper, Settings }
-import ./helpers { add_layer, contents, count_to, listen, looping, play, small }
+import ./helpers { add_layer, contents, count_to, listen, looping, play, small, with_snap }
 
 test "doubling repeats the loop without copying a chunk or missing a sample" {
   var looper = looping(count_to(5))
@@ -74,4 +74,14 @@ test "a limit on doublings that's past what the memory could hold is no limit" {
   expect looper.double() fails :too_long
   add_layer(edit looper, count_to(2048))
   expect contents(looper).sum() == 2048 + count_to(2048).sum()
+}
+
+test "a doubling needs whole chunks for each repeat, even if it would fit to the sample" {
+  var tight = looping(count_to(5), Settings { ..with_snap, memory: 10 })
+  expect tight.double() fails :too_long
+  expect tight.undo_steps() == 0
+
+  var roomy = looping(count_to(5), Settings { ..with_snap, memory: 11 })
+  roomy.double()
+  expect roomy.length() == 10 and roomy.used_chunks() == 3
 }

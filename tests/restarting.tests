@@ -212,3 +212,32 @@ test "clearing ends that round trip, though what came in before it stays silent"
   looper.press()
   expect contents(looper) == List.filled(late_by, 0) + [7, 8]
 }
+
+test "notes that are on their way stay out of a layer that runs on, with the round trip now 0" {
+  block = each(1..=3)
+  var looper = looping(phrase, with_snap, block, round_trip: 3)
+  looper.restart()
+  looper.set_round_trip(0)
+  looper.press()
+  expect play(edit looper, [90]) == [4]
+  looper.press()
+  expect looper.mode == :finishing
+  expect play(edit looper, [90, 90, 10], block) == [5, 6, 1]
+  expect looper.mode == :playing and looper.undo_steps() == 1
+  expect looper.used_chunks() == 3 and contents(looper) == phrase
+}
+
+test "a doubling straight after starting again chooses its half by the position" {
+  (snap_window, block) = (each(0, 2), each(1..=2))
+  var looper = looping(phrase, Settings { ..short_chunks, snap_window }, block, round_trip: 2)
+  looper.restart()
+  looper.double()
+  expect listen(edit looper, 2, block) == [1, 2]
+  looper.press()
+  _ = play(edit looper, [10, 20], block)
+  if snap_window == 0 {
+    expect contents(looper) == [1, 2, 3, 4, 5, 6, 11, 22, 3, 4, 5, 6]
+  } else {
+    expect contents(looper) == [11, 22, 3, 4, 5, 6, 1, 2, 3, 4, 5, 6]
+  }
+}

@@ -117,3 +117,61 @@ test "on a loop that's within the snap window, a layer stops if a start came aft
     expect looper.mode == :playing and contents(looper) == [31, 12, 13, 14, 15, 16]
   }
 }
+
+// Returns a looper whose layer of 10 10 10 10 has been ended two samples before the start.
+fn running_on(block: Size) -> Looper {
+  var looper = looping(phrase, with_snap, block)
+  looper.press()
+  _ = play(edit looper, [10, 10, 10, 10], block)
+  looper.press()
+  expect looper.mode == :finishing
+  looper
+}
+
+test "a press while a layer is running on begins a new layer at once" {
+  block = each(1..=4)
+  var looper = running_on(block)
+  _ = play(edit looper, [20])
+  looper.press()
+  _ = play(edit looper, [30, 30], block)
+  expect looper.mode == :overdubbing and looper.undo_steps() == 2
+  expect contents(looper) == [41, 12, 13, 14, 25, 36]
+  looper.undo()
+  expect contents(looper) == [11, 12, 13, 14, 25, 6]
+}
+
+test "undo takes back a layer that's running on, and stops recording" {
+  block = each(1..=4)
+  var looper = running_on(block)
+  looper.undo()
+  expect play(edit looper, [50, 50, 50], block) == [5, 6, 1]
+  expect looper.mode == :playing and looper.undo_steps() == 0 and contents(looper) == phrase
+}
+
+test "with several starts in the window, a layer goes back to the latest and on to the first" {
+  block = each(1..=3)
+  var looper = looping([1, 2], Settings { ..short_chunks, snap_window: 5 }, block)
+  looper.double()
+  looper.double()
+  _ = play(edit looper, [10, 20, 30], block)
+  looper.press()
+  _ = play(edit looper, [40, 50], block)
+  looper.press()
+  _ = play(edit looper, [60, 70], block)
+  expect looper.mode == :playing and contents(looper) == [1, 2, 31, 42, 51, 62, 1, 2]
+}
+
+test "a snap brings back the notes that were just undone, unless the undo overtook the press" {
+  (late_by, block) = (each(0, 1), each(1..=2))
+  var looper = looping(phrase, with_snap, block)
+  looper.press()
+  _ = play(edit looper, [90, 90], block)
+  looper.undo()
+  looper.press(late_by)
+  if late_by == 0 {
+    expect looper.mode == :overdubbing and looper.undo_steps() == 1
+    expect contents(looper) == [91, 92, 3, 4, 5, 6]
+  } else {
+    expect looper.mode == :playing and looper.undo_steps() == 0 and contents(looper) == phrase
+  }
+}
