@@ -168,12 +168,6 @@ pub proof fn heard_ahead(sound: [F32], start: Int, input: [F32], at: Int, lead: 
   }
 }
 
-// What's heard doesn't depend on what's played later.
-pub proof fn heard_so_far(sound: [F32], start: Int, input: [F32], size: Int, at: Int) {
-  require 0 <= at <= size <= input.size
-  claim identical(heard(sound, start, input[..size], at, 0), heard(sound, start, input, at, 0))
-}
-
 // It makes no difference how the input is cut into blocks, even if it's muted at first.
 pub proof fn mute_in_parts(sound: [F32], start: Int, first: [F32], second: [F32], gap: Int) {
   spec early = muted(first, gap)
@@ -196,57 +190,4 @@ pub proof fn layer_past_gap(sound: [F32], start: Int, input: [F32], gap: Int) {
 
   layer_in_parts(sound, start, silence(gap), input[gap..])
   silence_adds_nothing(sound, start, silence(gap))
-}
-
-pub proof fn heard_past_gap(sound: [F32], start: Int, input: [F32], gap: Int, at: Int, lead: Int) {
-  require sound.size > 0, 0 <= gap <= input.size, 0 <= at < input.size
-  claim identical(
-    heard(sound, start, muted(input, gap), at, lead),
-    if at < gap {
-      sound[wrap(start + at + lead, sound.size)]
-    } else {
-      heard(sound, wrap(start + gap, sound.size), input[gap..], at - gap, lead)
-    },
-  )
-
-  if at < gap {
-    silence_adds_nothing(sound, start, muted(input, gap)[..at])
-  } else {
-    layer_past_gap(sound, start, input[..at], gap)
-    span.wraps_in_stages(start + gap, at - gap + lead, sound.size)
-  }
-}
-
-// This is `heard_ahead`, for input that's muted at first.
-pub proof fn heard_ahead_past_gap(
-  sound: [F32],
-  start: Int,
-  input: [F32],
-  gap: Int,
-  at: Int,
-  lead: Int,
-) {
-  require sound.size > 0, 0 <= gap <= input.size, 0 <= at < input.size, lead >= 0
-
-  spec ahead = lead % sound.size
-  spec earlier = at - (gap + sound.size - ahead)
-  claim identical(
-    heard(sound, start, muted(input, gap), at, lead),
-    if earlier < 0 {
-      sound[wrap(start + ahead + at, sound.size)]
-    } else {
-      mixed(
-        heard(sound, wrap(start + gap, sound.size), input[gap..], earlier, 0),
-        input[gap + earlier],
-      )
-    },
-  )
-
-  heard_past_gap(sound, start, input, gap, at, lead)
-  if at < gap {
-    span.wraps_past_whole_turns(start + at, lead, sound.size)
-  } else {
-    heard_ahead(sound, wrap(start + gap, sound.size), input[gap..], at - gap, lead)
-    span.wraps_in_stages(start + gap, ahead + at - gap, sound.size)
-  }
 }

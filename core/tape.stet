@@ -7,6 +7,7 @@
 part tape/head, tape/first_take, tape/playing, tape/layers, tape/doubling, tape/undo, tape/room
 part tape_rules
 
+import hint
 import ./chain { Chain, links_followed }
 import ./chunks { Chunks }
 import ./counter

@@ -6,7 +6,7 @@
 part of tape
 
 // Begins a layer, with the head moved back by `samples_ago`. Until the layer ends, only `catch_up`
-// and `overdub` may move the head, since the links that it replaces have to form one arc.
+// and `overdub_ahead` may move the head, since the links that it replaces have to form one arc.
 pub fn Tape.begin_layer(edit self, samples_ago: Size = 0) {
   require samples_ago <= @unrecorded()
   proved require @is_looping()
@@ -30,186 +30,123 @@ pub fn Tape.catch_up(edit self, input: [F32]) {
   claim links_followed() <= 3 * input.size
   claim @has_layered(old self, input)
 
-  var done = 0
-  while done < input.size {
-    invariant links_followed() <= 3 * done
-    invariant 0 <= done <= input.size and @has_layered(old self, input[..done])
-
-    size = min(input.size - done, @left_in_chunk(@head))
-    spec so_far = self
-    @add_in_chunk(input[done..done + size])
-    proof layers_on(old self, so_far, self, input[..done], input[done..done + size])
-    done += size
-  }
+  var no_output = [F32(0); 0]
+  prove identical(muted(input, 0), input)
+  @overdub(0, input, edit no_output)
 }
 
-// Plays the loop, and then adds the input to what was played.
-pub fn Tape.overdub(edit self, input: [F32], edit output: [F32]) {
+// Adds a block to the layer, and plays the loop from `lead` samples past the head. The first
+// `on_its_way` samples of the input count as silence.
+pub fn Tape.overdub_ahead(
+  edit self,
+  lead: Size,
+  on_its_way: Size,
+  input: [F32],
+  edit output: [F32],
+) {
   require output.size == input.size
   proved require @is_layering()
   claim never panics except [counter.overflow]
-  claim links_followed() <= 3 * input.size
-  claim @has_layered(old self, input)
+  claim links_followed() <= 3 * input.size + links_for_lead(lead, input.size)
+  claim @has_layered(old self, muted(input, on_its_way))
   claim every i in 0..input.size {
-    identical(output[i], heard(old @sound, old @at(), input, i, 0))
+    identical(output[i], heard(old @sound, old @at(), muted(input, on_its_way), i, lead))
+  }
+
+  // The lines below would give the same samples, but by a second walk along the chain. That's
+  // slower, and the bound only allows it when there's a lead.
+  if lead == 0 { return @overdub(on_its_way, input, edit output) }
+
+  // The output has none of this input until it comes round to where the first sample lands.
+  ahead = lead % @length()
+  untouched = min(input.size, @length() - ahead)
+  @peek(ahead, edit output[..untouched])
+
+  // From then on it follows the head, and is each sample that the head passed plus the note there.
+  @overdub(on_its_way, input, edit output[untouched..])
+  heard_again = input.size - untouched
+  if heard_again > on_its_way {
+    mix.add(edit output[untouched + on_its_way..], input[on_its_way..heard_again])
+  }
+
+  prove every i in 0..input.size {
+    identical(output[i], heard(old @sound, old @at(), muted(input, on_its_way), i, lead))
+  } by {
+    mix.heard_ahead(old @sound, old @at(), muted(input, on_its_way), i, lead)
+  }
+}
+
+// Adds the input at the head, with silence in place of its first `on_its_way` samples. For as long
+// as the output lasts, it gets each sample of the loop from just before the input is added there.
+// It's inline so that each caller pays only for the tests that it needs.
+inline fn Tape.overdub(edit self, on_its_way: Size, input: [F32], edit output: [F32]) {
+  proved require @is_layering() and output.size <= input.size
+  spec notes = muted(input, on_its_way)
+  claim never panics except [counter.overflow]
+  claim links_followed() <= 3 * input.size
+  claim @has_layered(old self, notes)
+  claim every i in 0..output.size {
+    identical(output[i], heard(old @sound, old @at(), notes, i, 0))
   }
 
   var done = 0
   while done < input.size {
     invariant links_followed() <= 3 * done
-    invariant 0 <= done <= input.size and @has_layered(old self, input[..done])
+    invariant 0 <= done <= input.size and @has_layered(old self, notes[..done])
 
     // In a block that's longer than the loop, later samples hear the earlier ones.
-    invariant every i in 0..done {
-      identical(output[i], heard(old @sound, old @at(), input, i, 0))
+    invariant every i in 0..min(done, output.size) {
+      identical(output[i], heard(old @sound, old @at(), notes, i, 0))
     }
 
-    size = min(input.size - done, @left_in_chunk(@head))
-    output[done..done + size].copy_from(@sound_at(@head, size))
-    proof mix.heard_within_a_pass(old @sound, old @at(), input, done, size)
+    // Each pass takes a run that's all in one chunk, and that's either all muted or not at all.
+    is_muted = done < on_its_way
+    var size = min(input.size - done, @left_in_chunk(@head))
+    if is_muted { size = min(size, on_its_way - done) }
+    if done < output.size {
+      played = min(size, output.size - done)
+      output[done..done + played].copy_from(@sound_at(@head, played))
+      proof mix.heard_within_a_pass(old @sound, old @at(), notes, done, played)
+    }
+
     spec so_far = self
-    @add_in_chunk(input[done..done + size])
-    proof layers_on(old self, so_far, self, input[..done], input[done..done + size])
+    prove identical(
+      notes[done..done + size],
+      if is_muted { silence(size) } else { input[done..done + size] },
+    )
+    @add_in_chunk(input[done..done + size], is_muted)
+    proof layers_on(old self, so_far, self, notes[..done], notes[done..done + size])
     done += size
   }
 }
 
-// Like `catch_up`, for input that counts as silence.
-fn Tape.add_silence(edit self, count: Size) {
-  proved require @is_layering()
-  claim never panics except [counter.overflow]
-  claim links_followed() <= 3 * count
-  claim @has_layered(old self, silence(count))
-
-  var done = 0
-  while done < count {
-    invariant links_followed() <= 3 * done
-    invariant 0 <= done <= count and @has_layered(old self, silence(done))
-
-    size = min(count - done, @left_in_chunk(@head))
-    spec so_far = self
-    if not @link_pool.is_newer(@head.link, @layer.links) { @copy_link() }
-    @pass_recorded(size)
-    proof {
-      mix.silence_adds_nothing(so_far.sound, so_far.at(), silence(size))
-      layers_on(old self, so_far, self, silence(done), silence(size))
-      prove identical(silence(done) + silence(size), silence(done + size))
-    }
-
-    done += size
-  }
-}
-
-// Like `overdub`, for input that counts as silence.
-fn Tape.overdub_silence(edit self, edit output: [F32]) {
-  proved require @is_layering()
-  claim never panics except [counter.overflow]
-  claim links_followed() <= 3 * output.size
-  claim @has_layered(old self, silence(output.size))
-  claim every i in 0..output.size {
-    identical(output[i], (old @sound)[wrap(old @at() + i, old @sound.size)])
-  }
-
-  var done = 0
-  while done < output.size {
-    invariant links_followed() <= 3 * done
-
-    // The layer has gained only silence.
-    invariant 0 <= done <= output.size and @has_layered(old self, silence(done))
-
-    // So the output is the loop as it was, even on a second pass.
-    invariant every i in 0..done {
-      identical(output[i], (old @sound)[wrap(old @at() + i, old @sound.size)])
-    }
-
-    size = min(output.size - done, @left_in_chunk(@head))
-    proof mix.silence_adds_nothing(old @sound, old @at(), silence(done))
-    proof wraps_on(old @at(), done, size, @sound.size)
-    output[done..done + size].copy_from(@sound_at(@head, size))
-    spec so_far = self
-    @add_silence(size)
-    proof layers_on(old self, so_far, self, silence(done), silence(size))
-    done += size
-  }
-}
-
-// Like `overdub`, but the output is from `lead` samples past the head, and the first `gap` samples
-// of the input count as silence.
-pub fn Tape.overdub_ahead(edit self, lead: Size, gap: Size, input: [F32], edit output: [F32]) {
-  require output.size == input.size, gap <= input.size
-  proved require @is_layering()
-  claim never panics except [counter.overflow]
-  claim links_followed() <= 3 * input.size + links_for_lead(lead, input.size)
-  claim @has_layered(old self, muted(input, gap))
-  claim every i in 0..input.size {
-    identical(output[i], heard(old @sound, old @at(), muted(input, gap), i, lead))
-  }
-
-  if lead == 0 and gap == 0 { return @overdub(input, edit output) }
-  notes = input[gap..]
-  proof mix.silence_adds_nothing(@sound, @at(), silence(gap))
-  if lead == 0 {
-    @overdub_silence(edit output[..gap])
-    @overdub(notes, edit output[gap..])
-    prove every i in 0..input.size {
-      identical(output[i], heard(old @sound, old @at(), muted(input, gap), i, 0))
-    } by {
-      mix.heard_past_gap(old @sound, old @at(), input, gap, i, 0)
-    }
-
-    return
-  }
-
-  // The output has none of these notes until it comes round to where the first one lands.
-  ahead = lead % @length()
-  untouched = min(input.size, gap + @length() - ahead)
-  @peek(ahead, edit output[..untouched])
-  if gap > 0 { @add_silence(gap) }
-  spec past_gap = self
-
-  // From then on it follows the head, and is each sample that the head passed plus the note there.
-  heard_again = input.size - untouched
-  @overdub(notes[..heard_again], edit output[untouched..])
-  mix.add(edit output[untouched..], notes[..heard_again])
-  spec so_far = self
-  @catch_up(notes[heard_again..])
-  proof layers_on(past_gap, so_far, self, notes[..heard_again], notes[heard_again..])
-  proof layers_on(old self, past_gap, self, silence(gap), notes)
-  prove every i in 0..input.size {
-    identical(output[i], heard(old @sound, old @at(), muted(input, gap), i, lead))
-  } by {
-    mix.heard_ahead_past_gap(old @sound, old @at(), input, gap, i, lead)
-    if i >= untouched {
-      mix.heard_so_far(old @sound, past_gap.at(), notes, heard_again, i - untouched)
-    }
-  }
-}
-
-// Adds input that fits in the head's chunk, and moves the head past it.
-fn Tape.add_in_chunk(edit self, input: [F32]) {
+// Adds input that fits in the head's chunk, unless it's muted, and moves the head past it.
+fn Tape.add_in_chunk(edit self, input: [F32], is_muted: Bool) {
   proved require @is_layering() and 1 <= input.size <= @left_in_chunk(@head)
+  spec notes = if is_muted { silence(input.size) } else { input }
   claim never panics except [counter.overflow]
   claim links_followed() <= 3
-  claim @has_layered(old self, input)
+  claim @has_layered(old self, notes)
 
   if not @link_pool.is_newer(@head.link, @layer.links) { @copy_link() }
-  if not mix.is_silent(input) {
-    if not @chunk_pool.is_newer(@chunk_at(@head), @layer.chunks) { @copy_chunk() }
-    @add_in_own_chunk(input)
+  if not is_muted and not mix.is_silent(input) {
+    chunk = @chunk_at(@head)
+    own_chunk = if @chunk_pool.is_newer(chunk, @layer.chunks) { chunk } else { @copy_chunk() }
+    @add_in_own_chunk(own_chunk, input)
   } else {
-    proof mix.silence_adds_nothing(@sound, @at(), input)
+    proof mix.silence_adds_nothing(@sound, @at(), notes)
   }
 
   @pass_recorded(input.size)
 }
 
-fn Tape.add_in_own_chunk(edit self, input: [F32]) {
+fn Tape.add_in_own_chunk(edit self, chunk: Id, input: [F32]) {
   proved require @is_layering() and input.size <= @left_in_chunk(@head) and @owns_head_chunk()
+  proved require chunk == @chunk_at(@head)
   claim never panics
   claim @is_layering() and identical(self, Tape { ..old self, chunks: @chunks, sound: @sound })
   claim identical(@sound, layered(old @sound, @at(), input))
 
-  chunk = @chunk_at(@head)
   spec before = @version()
   @chunks.add(chunk, @head.in_chunk, input)
   @sound = proof_only(layered(@sound, @at(), input))
@@ -247,6 +184,7 @@ fn Tape.copy_link(edit self) {
   claim @is_layering() and @owns_head_link() and @has_only_copied(old self)
   claim @chunk_pool.now == old @chunk_pool.now
 
+  hint.no_inline()  // Few blocks come here, and inlining it slows the rest.
   spec before = @version()
   spec index = @index_of(@head)
   prove every other in 0..@chain.order.size { @link_pool.is_used(@chain.order[other]) }
@@ -282,11 +220,14 @@ fn Tape.copy_link(edit self) {
   }
 }
 
-fn Tape.copy_chunk(edit self) {
+// Returns the copy, which is now the head's chunk.
+fn Tape.copy_chunk(edit self) -> Id {
   proved require @is_layering() and @owns_head_link()
   claim never panics except [counter.overflow]
   claim @is_layering() and @owns_head_link() and @owns_head_chunk() and @has_only_copied(old self)
+  claim result == @chunk_at(@head)
 
+  hint.no_inline()  // Few blocks come here, and inlining it slows the rest.
   spec before = @version()
   spec place = @place_at(@head)
   original = @chunk_at(@head)
@@ -302,4 +243,6 @@ fn Tape.copy_chunk(edit self) {
     layer_rules.copied_chunk_is_valid(@version(), before, place, chunk, @layer)
     layer_rules.can_undo_edit(@version(), before, @saved, @head.link, chunk)
   }
+
+  chunk
 }
