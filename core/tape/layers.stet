@@ -60,7 +60,7 @@ pub fn Tape.overdub_ahead(
   // The output has none of this input until it comes round to where the first sample lands.
   ahead = lead % @length()
   untouched = min(input.size, @length() - ahead)
-  @peek(ahead, edit output[..untouched])
+  _ = @read_from(@far_ahead(ahead), edit output[..untouched])
 
   // From then on it follows the head, and is each sample that the head passed plus the note there.
   @overdub(on_its_way, input, edit output[untouched..])
@@ -72,6 +72,7 @@ pub fn Tape.overdub_ahead(
   prove every i in 0..input.size {
     identical(output[i], heard(old @sound, old @at(), muted(input, on_its_way), i, lead))
   } by {
+    span.wraps_in_stages(old @at() + ahead, i, @sound.size)
     mix.heard_ahead(old @sound, old @at(), muted(input, on_its_way), i, lead)
   }
 }
