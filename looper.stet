@@ -12,6 +12,7 @@ import ./core/chain { links_followed }
 import ./core/counter
 import ./core/measurement { Measurement, has_no_echo, is_loudest }
 import ./core/mix { heard, layered, muted, silence }
+import ./core/moments { Moments, long_ago }
 import ./core/recent { Recent }
 import ./core/snap
 import ./core/span { wrap }
@@ -104,9 +105,6 @@ pub type Outcome =
   | echo_found      // A measurement ended in this block, and has set the round trip.
   | no_echo         // A measurement ended in this block, and has left the round trip as it was.
 
-// The tape's time when the loop was started again, and the round trip then.
-data Restart { time: Int, round_trip: Size }
-
 pub unique type Looper {
   pub readonly settings: Settings,
   pub readonly mode: Mode,
@@ -114,13 +112,8 @@ pub unique type Looper {
   pub readonly round_trip: Size = 0,
   tape: Tape,
   recent: Recent,
-  // The memory ended the first take, and a late press may yet close it sooner.
-  is_cut_short: Bool = false,
+  moments: Moments = Moments {},
   measurement: Measurement? = none,
-  last_restart: Restart? = none,
-  // How many samples have come in since `restart`, `undo` or `clear` last stopped a recording. It
-  // counts no further than `max_late`, as no press is later than that.
-  since_stop: Size,
 }
   claim @is_valid()
 
@@ -142,7 +135,6 @@ pub fn Looper.new(settings: Settings) -> Looper {
     mode: :empty,
     tape,
     recent: Recent.new(settings.max_late + settings.snap_window),
-    since_stop: settings.max_late,
   }
 }
 
@@ -165,7 +157,6 @@ pub fn Looper.process(edit self, input: [F32], edit output: [F32]) -> Outcome {
     @has_run(old self, input, output, result)
   }
 
-  @since_stop = min(@since_stop + input.size, @settings.max_late)
   if @is_measuring() { @measure(input, edit output) } else { @run(input, edit output) }
 }
 
@@ -175,12 +166,13 @@ fn Looper.measure(edit self, input: [F32], edit output: [F32]) -> Outcome {
   claim never panics except [counter.overflow]
   claim links_followed() <= 3 * input.size + 1 + 2 * links_for_lead(@round_trip, input.size)
   claim @recent_input().size == (old self).recent_input().size
-  claim @has_measured(old self, input, output, result)
+  claim @has_measured(old self, input, output, result) and @keeps_stop(old self, input.size)
 
   edit running = @measurement else never
   size = min(input.size, running.left())
   running.process(input[..size], edit output[..size])
   @recent.add_silence(size)
+  @moments.age_by(size)
   proof span.wraps_in_stages(@tape.at() + size, input.size - size, @tape.sound.size)
   if @mode == :playing { @tape.skip(size) }
   if running.left() > 0 { return :ok }
@@ -205,10 +197,10 @@ inline fn Looper.run(edit self, input: [F32], edit output: [F32]) -> Outcome {
   claim never panics except [counter.overflow]
   claim links_followed() <= 3 * input.size + 1 + 2 * links_for_lead(@round_trip, input.size)
   claim @recent_input().size == (old self).recent_input().size
-  claim @has_run(old self, input, output, result)
+  claim @has_run(old self, input, output, result) and @keeps_stop(old self, input.size)
 
   // Input that was played before a restart counts as silence.
-  gap = min(input.size, @until_top())
+  gap = min(input.size, @moments.on_its_way())
   if gap == 0 { @recent.add(input) } else { @recent.add_muted(input, gap) }
   prove identical(muted(input, gap), muted(input, (old self).on_its_way()))
   prove identical(
@@ -223,6 +215,7 @@ inline fn Looper.run(edit self, input: [F32], edit output: [F32]) -> Outcome {
     :finishing => @finish_layer(gap, input, edit output)
   }
 
+  @moments.age_by(input.size)
   :ok
 }
 
@@ -230,10 +223,11 @@ fn Looper.record(edit self, input: [F32], edit output: [F32]) -> Outcome {
   proved require @mode == :recording and output.size == input.size
   claim never panics except [counter.overflow]
   claim links_followed() <= input.size + 1 + links_for_lead(@round_trip, input.size)
-  claim @has_recorded(old self, input, output)
+  claim @has_recorded(old self, input, output) and @keeps_stop(old self, input.size)
   claim (result == :take_cut_short) == (@mode != :recording)
   claim @was_cut_short() == (@mode != :recording)
 
+  @moments.age_by(input.size)
   size = min(input.size, @tape.max_length() - @tape.length())
   @tape.append(input[..size])
   output[..size].fill(0.0)
@@ -241,7 +235,7 @@ fn Looper.record(edit self, input: [F32], edit output: [F32]) -> Outcome {
 
   @tape.close()
   @mode = :playing
-  @is_cut_short = true
+  @moments.since_cut = input.size - size
   @tape.play_ahead(@round_trip, edit output[size..])
   :take_cut_short
 }
@@ -250,7 +244,7 @@ fn Looper.finish_layer(edit self, gap: Size, input: [F32], edit output: [F32]) {
   proved require @mode == :finishing and output.size == input.size and gap <= input.size
   claim never panics except [counter.overflow]
   claim links_followed() <= 3 * input.size + 2 * links_for_lead(@round_trip, input.size)
-  claim @has_played(old self, muted(input, gap), output) and @keeps_restart(old self, input.size)
+  claim @has_played(old self, muted(input, gap), output) and @moments == old @moments
 
   until_start = @tape.phrase - @tape.in_phrase()
   size = min(input.size, until_start)
@@ -305,10 +299,16 @@ pub fn Looper.press(edit self, late_by: Size = 0) fails Refusal {
 
   if @is_measuring() { fail :measuring }
   if late_by > @settings.max_late { fail :too_late }
+
+  is_before_cut = late_by >= @moments.since_cut
+  is_overtaken = late_by > @moments.since_stop
+
+  // An overtaken press mustn't begin or end anything, so its arm is above those that would. It's
+  // below the take's, since a press from before the take began has to be refused, overtaken or not.
   match @mode {
     :recording => @close_take(late_by)
-    :playing if @is_cut_short and late_by >= @tape.unrecorded() => @close_cut_take(late_by)
-    _ if late_by > @since_stop => {}
+    :playing if is_before_cut => @close_cut_take(late_by)
+    _ if is_overtaken => {}
     :empty => @begin_take(late_by)
     :playing | :finishing => @begin_layer(late_by)
     :overdubbing => @end_layer(late_by)
@@ -337,23 +337,22 @@ fn Looper.close_take(edit self, late_by: Size) fails Refusal {
 
 // The foot came down before the memory was full, so the take ends there after all.
 fn Looper.close_cut_take(edit self, late_by: Size) {
-  proved require @is_cut_short and @unrecorded() <= late_by <= @settings.max_late
+  proved require @was_cut_short() and @unrecorded() <= late_by <= @settings.max_late
   claim never panics except [counter.overflow]
   claim links_followed() <= 4 * late_by + @restart_lead()
-  claim @has_closed_take(old self, late_by) and not @is_cut_short and @keeps_restart(old self, 0)
+  claim @has_closed_take(old self, late_by) and not @was_cut_short() and @keeps_restart(old self, 0)
 
-  excess = late_by - @tape.unrecorded()
+  excess = late_by - @moments.since_cut
+  since_restart = @moments.since_restart
+  @moments.since_cut = long_ago
   @tape.reopen()
-  @is_cut_short = false
-  edit restart = @last_restart else return @tape.close(excess, late_by)
+  if since_restart == long_ago { return @tape.close(excess, late_by) }
 
-  // The restart came after the foot, so it's made again on the shorter loop. The tape's time counts
-  // from the take's end, which is now earlier.
-  restart.time += excess
-  @tape.close(excess, late_by: restart.time)
-  @tape.restart(restart.round_trip)
-  @tape.skip(late_by - restart.time)
-  proof span.wraps_in_stages(-restart.round_trip, late_by - restart.time, @tape.sound.size)
+  // The restart came after the foot, so it's made again on the shorter loop.
+  @tape.close(excess, late_by: late_by - since_restart)
+  @tape.restart(@moments.round_trip_at_restart)
+  @tape.skip(since_restart)
+  proof span.wraps_in_stages(-@restart_lead(), since_restart, @tape.sound.size)
 }
 
 fn Looper.begin_layer(edit self, late_by: Size) {
@@ -367,7 +366,7 @@ fn Looper.begin_layer(edit self, late_by: Size) {
 
   // Input that's already in the loop mustn't be added again, and input from before a restart was
   // played somewhere else in it.
-  samples_ago = min(reach, min(@tape.unrecorded(), @since_restart()))
+  samples_ago = min(reach, min(@tape.unrecorded(), @moments.since_restart))
   (older, newer) = @recent.last(samples_ago)
   @tape.begin_layer(samples_ago)
   spec begun = @tape
@@ -380,18 +379,7 @@ fn Looper.begin_layer(edit self, late_by: Size) {
   }
 
   @mode = :overdubbing
-  @is_cut_short = false
-}
-
-// How many samples have come in since the loop was last started again, or else since the take.
-fn Looper.since_restart(self) -> Int { @tape.time - (@last_restart?.time else 0) }
-
-// How many more will come in before the first that was played after the last restart.
-fn Looper.until_top(self) -> Size {
-  claim result == @on_its_way()
-
-  restart = @last_restart else return 0
-  max(restart.round_trip - @since_restart(), 0)
+  @moments.since_cut = long_ago
 }
 
 fn Looper.end_layer(edit self, late_by: Size) {
@@ -480,7 +468,8 @@ pub fn Looper.restart(edit self) fails Refusal {
   @note_stop()
   @tape.restart(@round_trip)
   @mode = :playing
-  @last_restart = Restart { time: @tape.time, round_trip: @round_trip }
+  @moments.since_restart = 0
+  @moments.round_trip_at_restart = @round_trip
 }
 
 // Erases the loop and its undo steps. The round trip stays, and any measurement goes on.
@@ -497,13 +486,14 @@ pub fn Looper.clear(edit self) {
   @note_stop()
   @tape.clear()
   @mode = :empty
-  @is_cut_short = false
-  @last_restart = none
+
+  // The other moments were about the loop that's gone.
+  @moments = Moments { since_stop: @moments.since_stop }
 }
 
 // A press that was meant to stop this recording may still be on its way.
 fn Looper.note_stop(edit self) {
-  if @mode is :recording | :overdubbing { @since_stop = 0 }
+  if @mode is :recording | :overdubbing { @moments.since_stop = 0 }
 }
 
 // Says how long sound takes to leave the sound card and come back. The output then runs that far

@@ -30,11 +30,11 @@ internal spec fn Looper.unrecorded(self) -> Int { @tape.since(@tape.snapshot()) 
 
 // How many samples have come in since the loop was last started again, if it has been.
 internal spec fn Looper.restarted_ago(self) -> Int? {
-  if @last_restart is some(restart) { @tape.time - restart.time } else { none }
+  if @moments.since_restart < long_ago { @moments.since_restart } else { none }
 }
 
 // The round trip when the loop was last started again, or 0 if it hasn't been.
-spec fn Looper.restart_lead(self) -> Int { @last_restart?.round_trip else 0 }
+spec fn Looper.restart_lead(self) -> Int { @moments.round_trip_at_restart }
 
 // How much of the input to come was played before that restart, and so counts as silence.
 internal spec fn Looper.on_its_way(self) -> Int {
@@ -50,7 +50,7 @@ spec fn Looper.keeps_restart(self, before: Looper, elapsed: Int) -> Bool {
 internal spec fn Looper.has_loop(self) -> Bool { @mode is :playing | :overdubbing | :finishing }
 
 // The memory ended the first take, and there has been no press since.
-internal spec fn Looper.was_cut_short(self) -> Bool { @is_cut_short }
+internal spec fn Looper.was_cut_short(self) -> Bool { @moments.since_cut < long_ago }
 
 // The mode that a press acts on. If the foot came down before the take was cut short, that's the
 // take's.
@@ -60,7 +60,7 @@ internal spec fn Looper.mode_at_foot(self, late_by: Int) -> Mode {
 
 // How many samples have come in since a call other than a press stopped a recording, up to
 // `max_late`.
-internal spec fn Looper.stopped_ago(self) -> Int { @since_stop }
+internal spec fn Looper.stopped_ago(self) -> Int { min(@moments.since_stop, @settings.max_late) }
 
 // The last such stop is the same one, and is this many samples further in the past.
 spec fn Looper.keeps_stop(self, before: Looper, elapsed: Int) -> Bool {
@@ -118,16 +118,17 @@ spec fn Looper.is_valid(self) -> Bool {
   )
     and @recent_input().size >= @settings.max_late + @settings.snap_window
     and @round_trip <= @settings.max_round_trip
-    and @since_stop <= @settings.max_late
     and (if @measurement is some(running) {
       @mode is :empty | :playing
         and running.longest == @settings.max_round_trip
         and running.input.size <= 2 * running.longest
     })
-    and (if @last_restart is some(restart) {
+    and (if @restarted_ago() is some(ago) {
       @has_loop()
-        and 0 <= restart.time <= @tape.time - @measured().size
-        and restart.round_trip <= @settings.max_round_trip
+        and @measured().size <= ago <= @tape.time
+        and @restart_lead() <= @settings.max_round_trip
+    } else {
+      @restart_lead() == 0
     })
     and match @mode {
       :empty => @tape.is_taking() and @sound().size == 0
@@ -140,6 +141,7 @@ spec fn Looper.is_valid(self) -> Bool {
         and @tape.is_as_closed()
         and @sound().size == @max_length()
         and @unrecorded() > 0
+        and @unrecorded() == @moments.since_cut
     }
 }
 
