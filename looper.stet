@@ -200,25 +200,26 @@ inline fn Looper.run(edit self, input: [F32], edit output: [F32]) -> Outcome {
   claim @has_run(old self, input, output, result) and @keeps_stop(old self, input.size)
 
   // Input that was played before a restart counts as silence.
-  gap = min(input.size, @moments.on_its_way())
-  if gap == 0 { @recent.add(input) } else { @recent.add_muted(input, gap) }
-  prove identical(muted(input, gap), muted(input, (old self).on_its_way()))
+  on_its_way = min(input.size, @moments.on_its_way())
+  if on_its_way == 0 { @recent.add(input) } else { @recent.add_muted(input, on_its_way) }
+  prove identical(muted(input, on_its_way), muted(input, (old self).on_its_way()))
   prove identical(
     @recent_input(),
-    newest((old self).recent_input() + muted(input, gap), @recent_input().size),
+    newest((old self).recent_input() + muted(input, on_its_way), @recent_input().size),
   )
   match @mode {
     :empty => output.fill(0.0)
     :recording => return @record(input, edit output)
     :playing => @tape.play_ahead(@round_trip, edit output)
-    :overdubbing => @tape.overdub_ahead(@round_trip, gap, input, edit output)
-    :finishing => @finish_layer(gap, input, edit output)
+    :overdubbing => @tape.overdub_ahead(@round_trip, on_its_way, input, edit output)
+    :finishing => @run_on_to_start(on_its_way, input, edit output)
   }
 
   @moments.age_by(input.size)
   :ok
 }
 
+// Takes a block for the first take, which is cut short if it fills the memory.
 fn Looper.record(edit self, input: [F32], edit output: [F32]) -> Outcome {
   proved require @mode == :recording and output.size == input.size
   claim never panics except [counter.overflow]
@@ -240,16 +241,17 @@ fn Looper.record(edit self, input: [F32], edit output: [F32]) -> Outcome {
   :take_cut_short
 }
 
-fn Looper.finish_layer(edit self, gap: Size, input: [F32], edit output: [F32]) {
-  proved require @mode == :finishing and output.size == input.size and gap <= input.size
+// Takes a block for a layer that's had its last press, and that stops at the next start.
+fn Looper.run_on_to_start(edit self, on_its_way: Size, input: [F32], edit output: [F32]) {
+  proved require @mode == :finishing and output.size == input.size and on_its_way <= input.size
   claim never panics except [counter.overflow]
   claim links_followed() <= 3 * input.size + 2 * links_for_lead(@round_trip, input.size)
-  claim @has_played(old self, muted(input, gap), output) and @moments == old @moments
+  claim @has_played(old self, muted(input, on_its_way), output) and @moments == old @moments
 
   until_start = @tape.phrase - @tape.in_phrase()
   size = min(input.size, until_start)
-  @tape.overdub_ahead(@round_trip, min(gap, size), input[..size], edit output[..size])
-  prove identical(muted(input[..size], min(gap, size)), muted(input, gap)[..size])
+  @tape.overdub_ahead(@round_trip, min(on_its_way, size), input[..size], edit output[..size])
+  prove identical(muted(input[..size], min(on_its_way, size)), muted(input, on_its_way)[..size])
   proof span.wraps_in_stages(old @at() + size, input.size - size, @tape.sound.size)
   proof span.wraps_ahead(old @at() + size, @round_trip, input.size - size, @tape.sound.size)
   @tape.play_ahead(@round_trip, edit output[size..])
@@ -382,19 +384,13 @@ fn Looper.begin_layer(edit self, late_by: Size) {
   @moments.since_cut = long_ago
 }
 
+// The press that ends a layer. If a start is near, the layer runs on to it.
 fn Looper.end_layer(edit self, late_by: Size) {
   proved require @mode == :overdubbing
   claim @has_ended_layer(old self, late_by)
 
   runs_on = snap.is_ahead_of_start(@tape.in_phrase(), @tape.phrase, late_by, @settings.snap_window)
   @mode = if runs_on { :finishing } else { :playing }
-}
-
-fn Looper.is_about_to_end(self) -> Bool {
-  proved require @has_loop()
-  claim result == @is_near_start(0, @sound().size)
-
-  snap.is_ahead_of_start(@position(), @length(), 0, @settings.snap_window)
 }
 
 // Makes the loop twice as long by repeating it, so that later layers can differ between its halves.
@@ -422,8 +418,16 @@ pub fn Looper.double(edit self) fails Refusal {
   if @mode is :empty | :recording { fail :no_loop }
   if 2 * @tape.laps > 1 << @settings.max_doublings { fail :too_many_doublings }
   if not @tape.has_room_to_double() { fail :too_long }
-  @tape.double(to_second_half: @is_about_to_end())
+  @tape.double(to_second_half: @is_pass_about_to_end())
   if @mode is not :playing { @tape.begin_layer() }
+}
+
+// Says whether the whole loop's start is within the snap window ahead.
+fn Looper.is_pass_about_to_end(self) -> Bool {
+  proved require @has_loop()
+  claim result == @is_near_start(0, @sound().size)
+
+  snap.is_ahead_of_start(@position(), @length(), 0, @settings.snap_window)
 }
 
 // Takes back the newest doubling or layer, even one that's still being recorded. The loop plays on

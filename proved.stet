@@ -63,8 +63,8 @@ pub fn late_press_loses_no_notes(edit looper: Looper, edit early: Block, edit re
   require looper.mode == :playing, not looper.is_measuring()
   require early.input.size <= looper.settings.max_late
   proved require looper.in_phrase() == 0 or looper.in_phrase() > looper.settings.snap_window
-  spec gap = (old looper).on_its_way()
-  spec notes = muted(old early.input + old rest.input, gap)
+  spec on_its_way = (old looper).on_its_way()
+  spec notes = muted(old early.input + old rest.input, on_its_way)
   claim never panics except [counter.overflow]
   claim identical(looper.sound(), layered((old looper).sound(), (old looper).at(), notes))
 
@@ -77,12 +77,12 @@ pub fn late_press_loses_no_notes(edit looper: Looper, edit early: Block, edit re
 
   proof repeats_evenly(looper, looper.at() - early.input.size)
   looper.press(late_by: early.input.size) catch _ { never }
-  prove identical(looper.sound(), layered(sound, start, muted(early.input, gap))) by {
-    prove identical(newest(looper.recent_input(), early.input.size), muted(early.input, gap))
+  prove identical(looper.sound(), layered(sound, start, muted(early.input, on_its_way))) by {
+    prove identical(newest(looper.recent_input(), early.input.size), muted(early.input, on_its_way))
   }
 
   _ = looper.process(rest.input, edit rest.output)
-  proof mix.mute_in_parts(sound, start, early.input, rest.input, gap)
+  proof mix.mute_in_parts(sound, start, early.input, rest.input, on_its_way)
 }
 
 // A press just after the start of any repeat gives the loop that a press on that start would have.
@@ -90,8 +90,8 @@ pub fn snap_loses_no_notes(edit looper: Looper, edit early: Block, edit rest: Bl
   require looper.mode == :playing, not looper.is_measuring()
   require early.input.size <= looper.settings.snap_window
   proved require looper.in_phrase() == 0 and early.input.size < looper.phrase()
-  spec gap = (old looper).on_its_way()
-  spec notes = muted(old early.input + old rest.input, gap)
+  spec on_its_way = (old looper).on_its_way()
+  spec notes = muted(old early.input + old rest.input, on_its_way)
   claim never panics except [counter.overflow]
   claim identical(looper.sound(), layered((old looper).sound(), (old looper).at(), notes))
 
@@ -108,12 +108,12 @@ pub fn snap_loses_no_notes(edit looper: Looper, edit early: Block, edit rest: Bl
     span.wraps_in_stages(start + early.input.size, -early.input.size, sound.size)
   }
 
-  prove identical(newest(looper.recent_input(), early.input.size), muted(early.input, gap))
+  prove identical(newest(looper.recent_input(), early.input.size), muted(early.input, on_its_way))
   looper.press() catch _ { never }
-  prove identical(looper.sound(), layered(sound, start, muted(early.input, gap)))
+  prove identical(looper.sound(), layered(sound, start, muted(early.input, on_its_way)))
   prove looper.mode == :overdubbing and looper.at() == wrap(start + early.input.size, sound.size)
   _ = looper.process(rest.input, edit rest.output)
-  proof mix.mute_in_parts(sound, start, early.input, rest.input, gap)
+  proof mix.mute_in_parts(sound, start, early.input, rest.input, on_its_way)
 }
 
 // A layer that's ended just before the start of any repeat has all the notes up to it, and no more.
@@ -362,7 +362,7 @@ proof fn lands_from_the_top(sound: [F32], input: [F32], lead: Int) {
   )
 
   if lead <= input.size {
-    mix.layer_past_gap(sound, wrap(-lead, sound.size), input, lead)
+    mix.layer_past_silence(sound, wrap(-lead, sound.size), input, lead)
   } else {
     mix.silence_adds_nothing(sound, wrap(-lead, sound.size), muted(input, lead))
   }

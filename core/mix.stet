@@ -169,11 +169,11 @@ pub proof fn heard_ahead(sound: [F32], start: Int, input: [F32], at: Int, lead: 
 }
 
 // It makes no difference how the input is cut into blocks, even if it's muted at first.
-pub proof fn mute_in_parts(sound: [F32], start: Int, first: [F32], second: [F32], gap: Int) {
-  spec early = muted(first, gap)
-  spec rest = muted(second, max(gap - first.size, 0))
+pub proof fn mute_in_parts(sound: [F32], start: Int, first: [F32], second: [F32], on_its_way: Int) {
+  spec early = muted(first, on_its_way)
+  spec rest = muted(second, max(on_its_way - first.size, 0))
   claim identical(
-    layered(sound, start, muted(first + second, gap)),
+    layered(sound, start, muted(first + second, on_its_way)),
     layered(layered(sound, start, early), wrap(start + first.size, sound.size), rest),
   )
 
@@ -181,13 +181,13 @@ pub proof fn mute_in_parts(sound: [F32], start: Int, first: [F32], second: [F32]
 }
 
 // Input that's muted at first is the same as the rest of it, played that much later.
-pub proof fn layer_past_gap(sound: [F32], start: Int, input: [F32], gap: Int) {
-  require 0 <= gap <= input.size
+pub proof fn layer_past_silence(sound: [F32], start: Int, input: [F32], on_its_way: Int) {
+  require 0 <= on_its_way <= input.size
   claim identical(
-    layered(sound, start, muted(input, gap)),
-    layered(sound, wrap(start + gap, sound.size), input[gap..]),
+    layered(sound, start, muted(input, on_its_way)),
+    layered(sound, wrap(start + on_its_way, sound.size), input[on_its_way..]),
   )
 
-  layer_in_parts(sound, start, silence(gap), input[gap..])
-  silence_adds_nothing(sound, start, silence(gap))
+  layer_in_parts(sound, start, silence(on_its_way), input[on_its_way..])
+  silence_adds_nothing(sound, start, silence(on_its_way))
 }

@@ -45,14 +45,14 @@ pub fn Recent.add_silence(edit self, size: Size) {
   @next = (@next + kept) % @samples.size
 }
 
-// Adds the input, with silence in place of its first `gap` samples.
-pub fn Recent.add_muted(edit self, input: [F32], gap: Size) {
-  require gap <= input.size
+// Adds the input, with silence in place of its first `on_its_way` samples.
+pub fn Recent.add_muted(edit self, input: [F32], on_its_way: Size) {
+  require on_its_way <= input.size
   claim never panics
-  claim identical(@in_order(), ((old self).in_order() + muted(input, gap))[input.size..])
+  claim identical(@in_order(), ((old self).in_order() + muted(input, on_its_way))[input.size..])
 
-  @add_silence(gap)
-  @add(input[gap..])
+  @add_silence(on_its_way)
+  @add(input[on_its_way..])
 }
 
 // Returns the newest samples in the order that they were played, as two runs.
