@@ -46,8 +46,11 @@ pub spec fn muted(input: [F32], count: Int) -> [F32] {
 pub fn is_silent(samples: [F32]) -> Bool {
   claim result == every sample in samples { sample == 0.0 }
 
-  samples.all(sample => sample == 0.0)
+  // The first sample usually settles it, which saves a call.
+  samples.is_empty() or (samples[0] == 0.0 and is_all_zero(samples))
 }
+
+simd fn is_all_zero(samples: [F32]) -> Bool { samples.all(sample => sample == 0.0) }
 
 pub simd fn add(edit samples: [F32], input: [F32]) {
   require input.size == samples.size

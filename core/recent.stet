@@ -28,10 +28,15 @@ pub fn Recent.add(edit self, input: [F32]) {
   claim identical(@in_order(), ((old self).in_order() + input)[input.size..])
 
   kept = input.last_items(@samples.size)
-  before_end = min(kept.size, @samples.size - @next)
-  @samples[@next..][..before_end].copy_from(kept[..before_end])
-  @samples[..kept.size - before_end].copy_from(kept[before_end..])
-  @next = (@next + kept.size) % @samples.size
+  before_end = @samples.size - @next
+  if kept.size < before_end {
+    @samples[@next..][..kept.size].copy_from(kept)
+    @next += kept.size
+  } else {
+    @samples[@next..].copy_from(kept[..before_end])
+    @next = kept.size - before_end
+    @samples[..@next].copy_from(kept[before_end..])
+  }
 }
 
 pub fn Recent.add_silence(edit self, size: Size) {
@@ -39,10 +44,15 @@ pub fn Recent.add_silence(edit self, size: Size) {
   claim identical(@in_order(), ((old self).in_order() + silence(size))[size..])
 
   kept = min(size, @samples.size)
-  before_end = min(kept, @samples.size - @next)
-  @samples[@next..][..before_end].fill(0.0)
-  @samples[..kept - before_end].fill(0.0)
-  @next = (@next + kept) % @samples.size
+  before_end = @samples.size - @next
+  if kept < before_end {
+    @samples[@next..][..kept].fill(0.0)
+    @next += kept
+  } else {
+    @samples[@next..].fill(0.0)
+    @next = kept - before_end
+    @samples[..@next].fill(0.0)
+  }
 }
 
 // Adds the input, with silence in place of its first `on_its_way` samples.
