@@ -215,7 +215,11 @@ inline fn Looper.run(edit self, input: [F32], edit output: [F32]) -> Outcome {
     :finishing => @run_on_to_start(on_its_way, input, edit output)
   }
 
+  // The tape's time bounds the restart's age, so that never comes to `long_ago`. Without these two
+  // steps the proof takes a long search, which an importer's release may not finish.
+  prove if old @mode != :empty { old @tape.time + input.size == @tape.time <= counter.limit }
   @moments.age_by(input.size)
+  prove @keeps_restart(old self, input.size)
   :ok
 }
 
@@ -243,15 +247,15 @@ fn Looper.record(edit self, input: [F32], edit output: [F32]) -> Outcome {
 
 // Takes a block for a layer that's had its last press, and that stops at the next start.
 fn Looper.run_on_to_start(edit self, on_its_way: Size, input: [F32], edit output: [F32]) {
-  proved require @mode == :finishing and output.size == input.size and on_its_way <= input.size
+  proved require @mode == :finishing and output.size == input.size
   claim never panics except [counter.overflow]
   claim links_followed() <= 3 * input.size + 2 * links_for_lead(@round_trip, input.size)
   claim @has_played(old self, muted(input, on_its_way), output) and @moments == old @moments
 
   until_start = @tape.phrase - @tape.in_phrase()
   size = min(input.size, until_start)
-  @tape.overdub_ahead(@round_trip, min(on_its_way, size), input[..size], edit output[..size])
-  prove identical(muted(input[..size], min(on_its_way, size)), muted(input, on_its_way)[..size])
+  @tape.overdub_ahead(@round_trip, on_its_way, input[..size], edit output[..size])
+  prove identical(muted(input[..size], on_its_way), muted(input, on_its_way)[..size])
   proof span.wraps_in_stages(old @at() + size, input.size - size, @tape.sound.size)
   proof span.wraps_ahead(old @at() + size, @round_trip, input.size - size, @tape.sound.size)
   @tape.play_ahead(@round_trip, edit output[size..])
