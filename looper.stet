@@ -554,6 +554,7 @@ pub fn Looper.is_measuring(self) -> Bool {
 
 // The loop's length, or during the first take, how much has been recorded.
 pub fn Looper.length(self) -> Size {
+  claim never panics
   claim result == @sound().size
 
   @tape.length()

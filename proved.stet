@@ -1,11 +1,35 @@
-// The brief's promises, each as a session that a player could have. They make the real calls, from
-// any state that a looper can be in, and their claims don't use the rules in rules.stet.
+// The looper's promises, each as a session that a player could have, under its rule in NOTES.md. A
+// session makes the real calls, from any state that meets its `require` lines.
+//
+// The claims read a looper by the words that rules.stet defines, such as `sound` and `at`, and they
+// trust `on_its_way`, `is_overtaken` and `stopped_ago` to say which input and presses don't count.
+// They don't use that file's accounts of whole calls, such as `has_run`, so they check those.
+//
+// Three rules have no session. Rule 5 and part of rule 4 are claims on the calls in looper.stet.
+// The rest of rule 4 is tested against the slow model, and rule 11 by test/release.sh.
 
 import ./core/counter
 import ./core/mix { layered, mixed, muted }
 import ./core/span { wrap }
 import ./core/tape { newest }
 import ./looper { Looper, Refusal, repeats_evenly }
+
+// One block for `process`.
+pub data Block { input: List<F32>, output: List<F32> } where input.size == output.size
+
+// A call that stops a recording without a press.
+pub type Stop = restart | undo | clear
+
+// What may happen while a press is on its way.
+pub type Call =
+  | process(Block)
+  | earlier_press(Size)
+  | stop(Stop)
+  | double
+  | set_round_trip(Size)
+  | measure
+
+// --- Rule 1: undo gives back the loop, sample for sample.
 
 // Undo gives back the loop from before a layer, bit for bit, however late the press was and
 // whatever was played. It can only be refused, during a measurement or if memory was too short to
@@ -33,8 +57,6 @@ pub fn undo_takes_back_a_layer(
   looper.copy_to(edit saved)
 }
 
-pub data Block { input: List<F32>, output: List<F32> } where input.size == output.size
-
 // A doubling can always be undone straight away.
 pub fn undo_takes_back_a_doubling(edit looper: Looper) fails Refusal {
   require looper.mode == :playing
@@ -44,19 +66,7 @@ pub fn undo_takes_back_a_doubling(edit looper: Looper) fails Refusal {
   looper.undo()
 }
 
-// A late press closes the first take where the foot came down, whatever the blocks since then have
-// done, and the loop keeps its time.
-pub fn late_press_closes_the_take(edit looper: Looper, edit first: Block, edit second: Block) {
-  require looper.mode == :recording, looper.length() > 0
-  require first.input.size + second.input.size <= looper.settings.max_late
-  claim never panics except [counter.overflow]
-  claim looper.mode == :playing and identical(looper.sound(), (old looper).sound())
-  claim looper.at() == wrap(first.input.size + second.input.size, looper.sound().size)
-
-  _ = looper.process(first.input, edit first.output)
-  _ = looper.process(second.input, edit second.output)
-  looper.press(late_by: first.input.size + second.input.size) catch _ { never }
-}
+// --- Rule 2: each note is in the loop once, even if the press was late or snapped.
 
 // A late press gives the loop that a press on time would have, if that wouldn't have snapped.
 pub fn late_press_loses_no_notes(edit looper: Looper, edit early: Block, edit rest: Block) {
@@ -130,19 +140,6 @@ pub fn layer_runs_on_to_the_start(edit looper: Looper, edit last: Block, edit re
   _ = looper.process(rest.input, edit rest.output)
 }
 
-// If a start comes between the foot and the press, the layer stops when the press arrives, however
-// short the loop is.
-pub fn late_press_waits_for_no_second_start(edit looper: Looper, edit delay: Block) {
-  require looper.mode == :overdubbing, delay.input.size <= looper.settings.max_late
-  proved require looper.in_phrase() == 0 or looper.in_phrase() + delay.input.size >= looper.phrase()
-  claim never panics except [counter.overflow]
-  claim looper.mode == :playing
-
-  proof span.wraps_in_stages(looper.at(), delay.input.size, looper.phrase())
-  _ = looper.process(delay.input, edit delay.output)
-  looper.press(late_by: delay.input.size) catch _ { never }
-}
-
 // However far back a new layer's press reaches, it doesn't add the last layer's notes again.
 pub fn no_note_is_added_twice(edit looper: Looper, edit notes: Block, late_by: Size) fails Refusal {
   require looper.mode == :overdubbing, notes.input.size > 0
@@ -153,6 +150,8 @@ pub fn no_note_is_added_twice(edit looper: Looper, edit notes: Block, late_by: S
   looper.press()
   looper.press(late_by)
 }
+
+// --- Rule 3: a shortage of memory never costs sound.
 
 // However short of memory the looper is, a block changes no sample but those that it passes, and
 // none at all where the player is silent.
@@ -171,14 +170,7 @@ pub fn no_sound_is_lost(edit looper: Looper, edit block: Block) {
   proof every_change_was_played(before, start, muted(block.input, (old looper).on_its_way()))
 }
 
-proof fn every_change_was_played(sound: [F32], start: Int, input: [F32]) {
-  claim every size in 0..=input.size {
-    every place in 0..sound.size {
-      identical(layered(sound, start, input[..size])[place], sound[place])
-        or any i, sample in input { sample != 0.0 and wrap(start + i, sound.size) == place }
-    }
-  }
-}
+// --- Rule 6: a note that's played in time lands on the sample that was heard.
 
 // The player listens to one block and answers in the next, each note a round trip after the sample
 // that it goes with. The loop then has each note added to the very sample that was heard.
@@ -220,6 +212,8 @@ pub fn notes_land_on_what_was_heard(
     mix.layer_adds_once(sound, wrap(landing, sound.size), answer.input, i)
   }
 }
+
+// --- Rule 7: setting or measuring the round trip leaves the loop alone.
 
 // Setting the round trip and measuring it leave the loop and its undo steps as they were, whatever
 // comes in meanwhile.
@@ -277,6 +271,8 @@ pub fn no_measured_input_is_taken(edit looper: Looper, edit noise: Block, late_b
   looper.press(late_by)
 }
 
+// --- Rule 8: starting again plays the same loop from its very first sample.
+
 // After starting again, the blocks together play the loop from its very first sample, whatever
 // their sizes and the round trip. The loop and its undo steps are as they were.
 pub fn restart_plays_from_the_top(edit looper: Looper, edit blocks: [Block]) {
@@ -306,15 +302,7 @@ pub fn restart_plays_from_the_top(edit looper: Looper, edit blocks: [Block]) {
   }
 }
 
-// How many samples the first blocks have.
-spec fn total_size(blocks: [Block], count: Int) -> Int {
-  blocks[..count.clamp(0, blocks.size)].sum(block => block.input.size)
-}
-
-spec fn plays_from(sound: [F32], start: Int, output: [F32]) -> Bool {
-  sound.size > 0
-    and every i in 0..output.size { identical(output[i], sound[wrap(start + i, sound.size)]) }
-}
+// --- Rule 9: nothing from before starting again lands at the new place.
 
 // A press that reaches back past starting again adds all that was played since, and nothing from
 // before, which would be in the wrong place. That goes for the notes that were still on their way.
@@ -354,19 +342,7 @@ pub fn no_fluffed_note_is_layered(edit looper: Looper, edit since: Block) fails 
   proof lands_from_the_top(sound, since.input, looper.round_trip)
 }
 
-proof fn lands_from_the_top(sound: [F32], input: [F32], lead: Int) {
-  require lead >= 0, sound.size > 0
-  claim identical(
-    layered(sound, wrap(-lead, sound.size), muted(input, lead)),
-    layered(sound, 0, newest(input, input.size - lead)),
-  )
-
-  if lead <= input.size {
-    mix.layer_past_silence(sound, wrap(-lead, sound.size), input, lead)
-  } else {
-    mix.silence_adds_nothing(sound, wrap(-lead, sound.size), muted(input, lead))
-  }
-}
+// --- Rule 10: an overtaken press never starts recording again.
 
 // Once a call has stopped the recording, a press whose foot came down `earlier` than that call
 // never starts it again, whatever happens before the press arrives.
@@ -400,15 +376,36 @@ pub fn overtaken_press_begins_nothing(
   looper.press(late_by)
 }
 
-pub type Stop = restart | undo | clear
+// --- From README.md: what a late press does when it ends a recording.
 
-pub type Call =
-  | process(Block)
-  | earlier_press(Size)
-  | stop(Stop)
-  | double
-  | set_round_trip(Size)
-  | measure
+// A late press closes the first take where the foot came down, whatever the blocks since then have
+// done, and the loop keeps its time.
+pub fn late_press_closes_the_take(edit looper: Looper, edit first: Block, edit second: Block) {
+  require looper.mode == :recording, looper.length() > 0
+  require first.input.size + second.input.size <= looper.settings.max_late
+  claim never panics except [counter.overflow]
+  claim looper.mode == :playing and identical(looper.sound(), (old looper).sound())
+  claim looper.at() == wrap(first.input.size + second.input.size, looper.sound().size)
+
+  _ = looper.process(first.input, edit first.output)
+  _ = looper.process(second.input, edit second.output)
+  looper.press(late_by: first.input.size + second.input.size) catch _ { never }
+}
+
+// If a start comes between the foot and the press, the layer stops when the press arrives, however
+// short the loop is.
+pub fn late_press_waits_for_no_second_start(edit looper: Looper, edit delay: Block) {
+  require looper.mode == :overdubbing, delay.input.size <= looper.settings.max_late
+  proved require looper.in_phrase() == 0 or looper.in_phrase() + delay.input.size >= looper.phrase()
+  claim never panics except [counter.overflow]
+  claim looper.mode == :playing
+
+  proof span.wraps_in_stages(looper.at(), delay.input.size, looper.phrase())
+  _ = looper.process(delay.input, edit delay.output)
+  looper.press(late_by: delay.input.size) catch _ { never }
+}
+
+// --- The sessions' helpers and lemmas.
 
 fn stop_by(edit looper: Looper, stop: Stop) fails Refusal {
   match stop {
@@ -418,9 +415,35 @@ fn stop_by(edit looper: Looper, stop: Stop) fails Refusal {
   }
 }
 
-// The calls for a display can be made at any time.
-pub fn display_never_panics(looper: Looper) -> [Size; 4] {
-  claim never panics
+// How many samples the first blocks have.
+spec fn total_size(blocks: [Block], count: Int) -> Int {
+  blocks[..count.clamp(0, blocks.size)].sum(block => block.input.size)
+}
 
-  [looper.length(), looper.position(), looper.undo_steps(), looper.used_chunks()]
+spec fn plays_from(sound: [F32], start: Int, output: [F32]) -> Bool {
+  sound.size > 0
+    and every i in 0..output.size { identical(output[i], sound[wrap(start + i, sound.size)]) }
+}
+
+proof fn every_change_was_played(sound: [F32], start: Int, input: [F32]) {
+  claim every size in 0..=input.size {
+    every place in 0..sound.size {
+      identical(layered(sound, start, input[..size])[place], sound[place])
+        or any i, sample in input { sample != 0.0 and wrap(start + i, sound.size) == place }
+    }
+  }
+}
+
+proof fn lands_from_the_top(sound: [F32], input: [F32], lead: Int) {
+  require lead >= 0, sound.size > 0
+  claim identical(
+    layered(sound, wrap(-lead, sound.size), muted(input, lead)),
+    layered(sound, 0, newest(input, input.size - lead)),
+  )
+
+  if lead <= input.size {
+    mix.layer_past_silence(sound, wrap(-lead, sound.size), input, lead)
+  } else {
+    mix.silence_adds_nothing(sound, wrap(-lead, sound.size), muted(input, lead))
+  }
 }
