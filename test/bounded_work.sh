@@ -2,5 +2,5 @@
 set -e
 
 mkdir -p tmp
-stet build tests/bounded_work.stet -o tmp/bounded_work
+stet build test/programs/bounded_work.stet -o tmp/bounded_work
 tmp/bounded_work
