@@ -1,8 +1,11 @@
 // Makes every kind of call in every kind of state, and checks that none goes through the whole
 // loop. Each call is timed, even those that only lead to the state. With chunks of one sample, this
 // loop has 100,000 links, and a walk of them takes several times the limit.
+//
+// This finds a walk on a rare path. bounded_work.stet times just the main calls, on a longer loop.
 
 import looper { Looper, Mode, Settings }
+import ./stopwatch { Stopwatch }
 
 const phrase = 100_000
 const block_size = 8
@@ -38,7 +41,7 @@ type Call =
 
 data Scene { past: Past, mode: Mode, place: Place, round_trip: Size, call: Call }
 
-type Stage { looper: Looper, best: List<Duration> = [], calls_made: Size = 0 }
+type Stage { looper: Looper, watch: Stopwatch<Call> = Stopwatch() }
 
 fn main() {
   settings = Settings {
@@ -74,15 +77,15 @@ fn can_happen(past: Past, mode: Mode, place: Place) -> Bool {
 }
 
 fn Stage.check(edit self, scene: Scene) {
-  @best.clear()
+  @watch = Stopwatch()
   for _ in 0..tries {
-    @calls_made = 0
+    @watch.begin_round()
     @perform(scene)
-    if @best.all(time => time <= limit) { return }
+    if @watch.first_over(limit) is none { return }
   }
 
-  slow = @best.find_where(time => time > limit) else panic("a call was slow")
-  Console.print("In {scene}, call {slow + 1} of {@best.size} took {@best[slow]}")
+  slow = @watch.first_over(limit) else panic("a call was slow")
+  Console.print("In {scene}, call {slow + 1} of {@watch.timings.size} was {@watch.timings[slow]}")
   panic("that call took too long")
 }
 
@@ -158,21 +161,18 @@ fn Stage.make(edit self, call: Call, size: Int = block_size) {
   input = [if call == :loud_block { F32(0.5) } else { F32(0) }; block_size]
   var output = [F32(0); block_size]
 
-  start = Clock.monotonic()
-  match call {
-    :quiet_block | :loud_block => _ = @looper.process(input[..size], edit output[..size])
-    :press => @looper.press() catch _ {}
-    :late_press => @looper.press(late_by: block_size) catch _ {}
-    :double => @looper.double() catch _ {}
-    :undo => @looper.undo() catch _ {}
-    :restart => @looper.restart() catch _ {}
-    :clear => @looper.clear()
-    :set_round_trip => @looper.set_round_trip(size) catch _ {}
-    :measure => @looper.measure_round_trip() catch _ {}
-  }
-
-  taken = Clock.monotonic() - start
-  @best.grow_to(@calls_made + 1, taken)
-  @best[@calls_made] = min(@best[@calls_made], taken)
-  @calls_made += 1
+  edit looper = @looper
+  @watch.time(call, () => {
+    match call {
+      :quiet_block | :loud_block => _ = looper.process(input[..size], edit output[..size])
+      :press => looper.press() catch _ {}
+      :late_press => looper.press(late_by: block_size) catch _ {}
+      :double => looper.double() catch _ {}
+      :undo => looper.undo() catch _ {}
+      :restart => looper.restart() catch _ {}
+      :clear => looper.clear()
+      :set_round_trip => looper.set_round_trip(size) catch _ {}
+      :measure => looper.measure_round_trip() catch _ {}
+    }
+  })
 }
