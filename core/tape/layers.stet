@@ -31,7 +31,6 @@ pub fn Tape.catch_up(edit self, input: [F32]) {
   claim @has_layered(old self, input)
 
   var no_output = [F32(0); 0]
-  prove identical(muted(input, 0), input)
   @overdub(0, input, edit no_output)
 }
 
@@ -111,10 +110,6 @@ inline fn Tape.overdub(edit self, on_its_way: Size, input: [F32], edit output: [
     }
 
     spec so_far = self
-    prove identical(
-      notes[done..done + size],
-      if is_muted { silence(size) } else { input[done..done + size] },
-    )
     @add_in_chunk(input[done..done + size], is_muted)
     proof layers_on(old self, so_far, self, notes[..done], notes[done..done + size])
     done += size
