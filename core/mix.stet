@@ -46,11 +46,12 @@ pub spec fn muted(input: [F32], count: Int) -> [F32] {
 pub fn is_silent(samples: [F32]) -> Bool {
   claim result == every sample in samples { sample == 0.0 }
 
-  // The first sample usually settles it, which saves a call.
-  samples.is_empty() or (samples[0] == 0.0 and is_all_zero(samples))
+  // Vectors are only worth their call on a long run that begins with silence.
+  if samples.size >= 32 and samples[0] == 0.0 { return is_silent_by_vectors(samples) }
+  samples.all(sample => sample == 0.0)
 }
 
-simd fn is_all_zero(samples: [F32]) -> Bool { samples.all(sample => sample == 0.0) }
+simd fn is_silent_by_vectors(samples: [F32]) -> Bool { samples.all(sample => sample == 0.0) }
 
 pub simd fn add(edit samples: [F32], input: [F32]) {
   require input.size == samples.size
