@@ -7,7 +7,6 @@
 part tape/head, tape/first_take, tape/playing, tape/layers, tape/doubling, tape/undo, tape/room
 part tape_rules
 
-import hint
 import ./chain { Chain, links_followed }
 import ./chunks { Chunks }
 import ./counter
@@ -42,7 +41,7 @@ pub type Tape {
   // the loop.
   pub readonly time: Int = 0,
   recorded_until: Int = 0,
-  // The whole loop. The claims on `play` and `copy_to` show that this is what's heard.
+  // The whole loop. The claims on `play_ahead` and `copy_to` show that this is what's heard.
   pub readonly sound: ProofOnly<List<F32>> = proof_only([]),
   // For each chunk in use, the index in the circle of the link that plays it.
   homes: ProofOnly<List<Size>>,

@@ -124,13 +124,15 @@ fn Tape.add_in_chunk(edit self, input: [F32], is_muted: Bool) {
   claim links_followed() <= 3
   claim @has_layered(old self, notes)
 
-  if not @link_pool.is_newer(@head.link, @layer.links) { @copy_link() }
-  if not is_muted and not mix.is_silent(input) {
+  // With just one call of `own_head_link`, all of `copy_link` is inlined, which slows each block.
+  if is_muted or mix.is_silent(input) {
+    @own_head_link()
+    proof mix.silence_adds_nothing(@sound, @at(), notes)
+  } else {
+    @own_head_link()
     chunk = @chunk_at(@head)
     own_chunk = if @chunk_pool.is_newer(chunk, @layer.chunks) { chunk } else { @copy_chunk() }
     @add_in_own_chunk(own_chunk, input)
-  } else {
-    proof mix.silence_adds_nothing(@sound, @at(), notes)
   }
 
   @pass_recorded(input.size)
@@ -173,6 +175,11 @@ fn Tape.pass_recorded(edit self, size: Size) {
   }
 }
 
+// Copies the head's link, unless this layer already has.
+inline fn Tape.own_head_link(edit self) {
+  if not @link_pool.is_newer(@head.link, @layer.links) { @copy_link() }
+}
+
 fn Tape.copy_link(edit self) {
   proved require @is_layering() and not @owns_head_link()
   claim never panics except [counter.overflow]
@@ -180,7 +187,6 @@ fn Tape.copy_link(edit self) {
   claim @is_layering() and @owns_head_link() and @has_only_copied(old self)
   claim @chunk_pool.now == old @chunk_pool.now
 
-  hint.no_inline()  // Few blocks come here, and inlining it slows the rest.
   spec before = @version()
   spec index = @index_of(@head)
   prove every other in 0..@chain.order.size { @link_pool.is_used(@chain.order[other]) }
@@ -223,7 +229,6 @@ fn Tape.copy_chunk(edit self) -> Id {
   claim @is_layering() and @owns_head_link() and @owns_head_chunk() and @has_only_copied(old self)
   claim result == @chunk_at(@head)
 
-  hint.no_inline()  // Few blocks come here, and inlining it slows the rest.
   spec before = @version()
   spec place = @place_at(@head)
   original = @chunk_at(@head)
