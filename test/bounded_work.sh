@@ -2,5 +2,5 @@
 set -e
 
 mkdir -p tmp
-stet build test/programs/bounded_work.stet -o tmp/bounded_work
+stet build test_programs/bounded_work.stet -o tmp/bounded_work
 tmp/bounded_work

@@ -2,5 +2,5 @@
 set -e
 
 mkdir -p tmp
-stet build test/programs/every_path.stet -o tmp/every_path
+stet build test_programs/every_path.stet -o tmp/every_path
 tmp/every_path

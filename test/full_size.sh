@@ -8,5 +8,5 @@ if [ ! -r /proc/self/stat ]; then
 fi
 
 mkdir -p tmp
-stet build test/programs/full_size.stet -o tmp/full_size
+stet build test_programs/full_size.stet -o tmp/full_size
 tmp/full_size
